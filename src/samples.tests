@@ -1,0 +1,49 @@
+// Builds layers for tests.
+import ./layers { Content, Layer }
+
+// Returns a content whose size and checksum are chosen separately.
+pub fn content(size: Int, fill: u8 = 0) -> Content { Content { size, checksum: [fill; 32] } }
+
+pub fn layer(files: [Text] = [], deletions: [Text] = [], opaque: [Text] = []) -> Layer {
+  Layer {
+    name: "sample",
+    files: Map.of(files, path => (path, content(1))),
+    deletions: Set.of(deletions),
+    opaque_directories: Set.of(opaque),
+  }
+}
+
+// There are few paths, so that generated layers often meet. /a is a prefix of /ab, but not above
+// it.
+pub table Place | path: Str {
+  a             | "/a"
+  a_a           | "/a/a"
+  a_a_a         | "/a/a/a"
+  a_b           | "/a/b"
+  ab            | "/ab"
+  ab_a          | "/ab/a"
+  b             | "/b"
+}
+
+// One step in generating an image.
+pub type Step =
+  | file(Place, is_large: Bool, is_filled: Bool)
+  | delete(Place)
+  | opaque(Place?)
+  | next_layer
+
+pub fn build(steps: [Step]) -> List<Layer> {
+  var lower = List<Layer>(), top = layer()
+  for step in steps {
+    match step {
+      :file(place, is_large, is_filled) => {
+        top.files[place.path] = content(if is_large { 2 } else { 1 }, if is_filled { 1 } else { 0 })
+      }
+      :delete(place) => top.deletions.add(place.path)
+      :opaque(place) => top.opaque_directories.add(place?.path else "")
+      :next_layer => lower.push(replace(edit top, layer()))
+    }
+  }
+
+  lower + [top]
+}
