@@ -1,0 +1,108 @@
+// Reads the text of a manifest. README.md describes the format.
+import arrays
+import codec
+import ./layers { Checksum, Content, Layer, ancestors }
+
+pub table Problem    | message: LogLine {
+  not_utf8           | "the line isn't UTF-8"
+  unknown_word       | "expected a line that starts with layer, file, delete or opaque"
+  no_name            | "expected layer NAME"
+  no_layer           | "expected a layer line before this one"
+  incomplete_file    | "expected file SIZE CHECKSUM PATH"
+  bad_size           | "expected a size in bytes, from 0 to 2^63 - 1"
+  bad_checksum       | "expected a SHA-256 checksum of 64 hex digits"
+  bad_path           | "expected a path such as /etc/hosts, with no empty, . or .. part"
+  repeated_file      | "this layer already has that file"
+  file_and_directory | "this layer has the same path as both a file and a directory"
+}
+
+pub data InvalidLine { number: Int, problem: Problem }
+
+// Returns the layers, lowest first.
+pub fn parse(source: [u8]) -> List<Layer> {
+  var stack = List<Layer>(), directories = Set<Str>()
+  for index, line in decode(source).lines() {
+    if line.is_blank() or line.trim_start().starts_with("#") { continue }
+    add_line(edit stack, edit directories, line) catch problem {
+      fail InvalidLine { number: index + 1, problem }
+    }
+  }
+
+  stack
+}
+
+fn decode(source: [u8]) -> Str {
+  if source.utf8() is some(text) { return text }
+  index = source.split('\n').list().find_where(line => line.utf8() is none)
+    else panic("text is UTF-8 if each of its lines is")
+  fail InvalidLine { number: index + 1, problem: :not_utf8 }
+}
+
+// `directories` has those that the top layer's lines have implied so far.
+fn add_line(edit stack: List<Layer>, edit directories: Set<Str>, line: Str) {
+  from line
+
+  (word, rest) = next_field(line.trim_start())
+  if word == "layer" {
+    if rest.is_blank() { fail Problem.no_name }
+    stack.push(Layer { name: rest.trim_end() })
+    directories = Set()
+    return
+  }
+
+  edit layer = stack.last() else fail Problem.no_layer
+  match word {
+    "file" => {
+      (path, content) = parse_file(rest)
+      if layer.files.has(path) { fail Problem.repeated_file }
+      if directories.has(path) { fail Problem.file_and_directory }
+      add_directories(layer, edit directories, ancestors(path))
+      layer.files[path] = content
+    }
+    "delete" => layer.deletions.add(parse_path(rest))
+    "opaque" => {
+      path = if rest == "/" { "" } else { parse_path(rest) }
+      add_directories(layer, edit directories, ancestors(path) + [path])
+      layer.opaque_directories.add(path)
+    }
+    else => fail Problem.unknown_word
+  }
+}
+
+fn add_directories(layer: Layer, edit directories: Set<Str>, paths: [Str]) {
+  from paths
+
+  for path in paths {
+    if directories.put(path) and layer.files.has(path) { fail Problem.file_and_directory }
+  }
+}
+
+fn parse_file(fields: Str) -> (Str, Content) {
+  (digits, after_size) = next_field(fields)
+  (hex, path) = next_field(after_size)
+  if path.is_empty() { fail Problem.incomplete_file }
+  size = digits.parse_digits(10) else fail Problem.bad_size
+  checksum = parse_checksum(hex) else fail Problem.bad_checksum
+  (parse_path(path), Content { size, checksum })
+}
+
+fn parse_checksum(hex: Str) -> Checksum? {
+  digest = try codec.from_hex(hex)
+  if digest.size != 32 { return none }
+  checksum: Checksum = arrays.filled_by(at => digest[at])
+  checksum
+}
+
+// A path has only one spelling, so that a marker can't miss its file by spelling it another way.
+fn parse_path(path: Str) -> Str {
+  names = path.strip_prefix("/") else fail Problem.bad_path
+  if names.split('/').any(name => name is "" | "." | "..") { fail Problem.bad_path }
+  path
+}
+
+// Returns the text up to the first blank, and what follows that run of blanks.
+fn next_field(text: Str) -> (Str, Str) {
+  blanks = ascii_set(" \t")
+  end = text.find_in(blanks) else text.size
+  (text[..end], text[text.skip(end, blanks)..])
+}
