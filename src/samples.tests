@@ -1,4 +1,6 @@
-// Builds layers for tests.
+// Builds layers and manifests for tests.
+import codec
+import sha256
 import ./layers { Content, Layer }
 
 // Returns a content whose size and checksum are chosen separately.
@@ -46,4 +48,30 @@ pub fn build(steps: [Step]) -> List<Layer> {
   }
 
   lower + [top]
+}
+
+// Returns the manifest's line for a file that holds this text.
+pub fn file_line(path: Str, text: Str) -> Text {
+  "file {text.size} {codec.hex(sha256.sha256(text))} {path}"
+}
+
+pub fn old_manifest() -> Text {
+  """
+    layer base
+    {file_line("/etc/motd", "Hello\n")}
+    {file_line("/etc/hosts", "localhost\n")}
+    {file_line("/var/cache/index", "stale\n")}
+    """
+}
+
+// Against the old one, this alters /etc/motd, adds /opt/tool and removes /var/cache/index.
+pub fn new_manifest() -> Text {
+  """
+    {old_manifest()}
+    layer update
+    opaque /var/cache
+    {file_line("/etc/motd", "Welcome\n")}
+    {file_line("/etc/hosts", "localhost\n")}
+    {file_line("/opt/tool", "run\n")}
+    """
 }
