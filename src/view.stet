@@ -1,18 +1,30 @@
 // What the screen shows, and what each key does.
+import printf
+import unicode
+import extra/fuzzy
 import extra/term_ui as ui
 import extra/tui { Color, Run, Style }
 import ./app { App, Image }
 import ./changes { Change, Difference }
 
+const matched_style = Style { color: :cyan, bold: true, underline: true }
+
 // This runs again after every key, so change the state only inside a handler.
 pub fn show(edit app: App) {
   ui.label("Old: {summary(app.before)}")
   ui.label("New: {summary(app.after)}")
-  ui.panel(app.changes.size.with_noun("changed path", "changed paths"), height: :fill, () => {
+  ui.panel(count_title(app), height: :fill, () => {
+    search_box(edit app)
+    ui.separator()
     change_list(edit app)
   })
 
-  if ui.is_pressed(:escape, help: "quit") { ui.quit() }
+  if app.query.is_empty() {
+    if ui.is_pressed(:escape, help: "quit") { ui.quit() }
+  } else if ui.is_pressed(:escape, help: "clear the search") {
+    app.search("")
+  }
+
   ui.key_help()
 }
 
@@ -20,19 +32,46 @@ fn summary(image: Image) -> Text {
   "{image.name} ({image.layers.size.with_noun("layer", "layers")})"
 }
 
-fn change_list(edit app: App) {
-  if app.changes.is_empty() { return ui.text("The two images have the same files.") }
-  app.selected =
-    ui.list("changes", app.row_count(), app.selected, row => { change_row(app.change_at(row)) })
+fn count_title(app: App) -> Text {
+  total = app.changes.size.with_noun("changed path", "changed paths")
+  if app.query.is_empty() { total } else { "{app.row_count().with_commas()} of {total}" }
 }
 
-fn change_row(change: Change) {
+fn search_box(edit app: App) {
+  var typed = copy app.query
+  _ = ui.text_input("search", edit typed, placeholder: "Type to search")
+  if typed != app.query { app.search(typed) }
+}
+
+fn change_list(edit app: App) {
+  if app.changes.is_empty() { return ui.text("The two images have the same files.") }
+  if app.row_count() == 0 { return ui.text("No changed path matches.") }
+  query = fuzzy.query(app.query)
+  app.selected = ui.list("changes", app.row_count(), app.selected, takes_focus: false, row => {
+    change_row(app.change_at(row), query)
+  })
+}
+
+fn change_row(change: Change, query: fuzzy.Query) {
   (word, color) = kind(change.difference)
-  runs: List<Run> = [
-    Run { text: word.pad_end(9), style: Style { color } },
-    Run { text: change.path },
-  ]
+  var runs: List<Run> = [Run { text: word.pad_end(9), style: Style { color } }]
+  runs.append(highlighted(change.path, query.match_offsets(change.path)))
   ui.styled_text(runs, wraps: false)
+}
+
+// Splits a path into runs, so that the letters at these byte offsets stand out, with their accents.
+fn highlighted(path: Str, offsets: [Size]) -> List<Run> {
+  var runs = List<Run>(), start = 0
+  for letter in unicode.graphemes(path) {
+    end = start + letter.size
+    style = if offsets.any(offset => start <= offset < end) { matched_style } else { Style {} }
+
+    // The screen would drop a direction mark, and two different paths would then look alike.
+    runs.push(Run { text: printf.replace_control_chars(letter), style })
+    start = end
+  }
+
+  runs
 }
 
 table kind(difference: Difference) -> (Str, Color) {

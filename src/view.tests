@@ -1,6 +1,6 @@
 // A Session runs the view with no terminal.
 import ./manifest
-import ./samples { layer, new_manifest, old_manifest }
+import ./samples { file_line, new_manifest, old_manifest }
 
 const down = "\x1b[B"
 const escape = "\x1b"
@@ -44,4 +44,48 @@ test "the arrows move the cursor, and Esc quits" {
 test "it says so if nothing changed" {
   var shown = browser(after: old_manifest())
   expect shown.press("").text().contains("The two images have the same files.")
+}
+
+// Returns a browser in which these paths have been added.
+fn browser_adding(paths: [Str]) -> Browser {
+  browser("", "layer all\n" + paths.map(path => file_line(path, "")).join("\n"))
+}
+
+test "typing narrows the list, best match first, and moves the cursor there" {
+  var shown = browser_adding(["/bin/remote-shutdown", "/etc/hosts", "/etc/motd"])
+  frame = shown.press("{down}{down}motd")
+  expect rows(frame) == ["added /etc/motd", "added /bin/remote-shutdown"]
+  expect frame.text().contains("2 of 3 changed paths")
+  expect ui.highlighted_text(frame).contains("/etc/motd")
+  expect ui.highlighted_text(shown.press(down)).contains("/bin/remote-shutdown")
+}
+
+test "Backspace widens the search, and Esc clears it before it quits" {
+  var shown = browser()
+  expect shown.press("toolq").text().contains("No changed path matches.")
+  expect rows(shown.press("\x7f")) == ["added /opt/tool"]
+  expect rows(shown.press(escape)).size == 3 and not shown.session.has_quit()
+}
+
+fn marked(path: Str, typed: Str) -> Text {
+  runs = highlighted(path, fuzzy.query(typed).match_offsets(path))
+  runs.map(run => if run.style == matched_style { "[{run.text}]" } else { run.text }).join("")
+}
+
+test "the letters that matched stand out" {
+  expect marked("/etc/motd", "mtd") == "/etc/[m]o[t][d]"
+  expect marked("/café/日本", "fe 本") == "/ca[f][é]/日[本]"
+  expect marked("/etc/motd", "mo motd") == "/etc/[m][o][t][d]"
+  expect marked("/cafe\u{301}s", "e") == "/caf[e\u{301}]s"
+}
+
+test "highlighting never changes a path" (path: Text, typed: Text) {
+  query = fuzzy.query(each(typed, path, path.last_bytes(4)))
+  runs = highlighted(path, query.match_offsets(path))
+  expect runs.map(run => run.text).join("") == printf.replace_control_chars(path)
+}
+
+test "a path can't send commands to the terminal, or turn its text around" {
+  var shown = browser_adding(["/a\x1b[2Jb\u{9b}c\u{202e}d"])
+  expect rows(shown.press(each("", "abc"))) == ["added /a�[2Jb�c�d"]
 }
