@@ -1,9 +1,14 @@
 // The browser's state. This module knows nothing about the screen.
 import extra/fuzzy
 import ./changes { Change }
-import ./layers { Layer, flatten }
+import ./layers { Layer, Version, flatten }
 
 pub data Image { name: Text, layers: List<Layer> }
+
+// Names the layer that supplies one of this image's files. The lowest is layer 1.
+pub fn Image.supplier(self, version: Version) -> Text {
+  "layer {version.layer + 1} of {@layers.size}: {@layers[version.layer].name}"
+}
 
 // The state is copied for each key, so its large parts are Frozen.
 pub type App {
@@ -17,6 +22,8 @@ pub type App {
   rows: Frozen<List<Size>>,
   // The row that the cursor is on, or 0 if there are no rows.
   pub selected: Size = 0,
+  // The change whose details are showing.
+  pub readonly opened: Change? = none,
 }
 
 pub fn App.new(take before: Image, take after: Image) -> App {
@@ -41,6 +48,12 @@ pub fn App.search(edit self, query: Str) {
   @rows = Frozen.of(best_matches(@paths, query))
   @selected = 0
 }
+
+pub fn App.open_selected(edit self) {
+  if @row_count() > 0 { @opened = @change_at(@selected) }
+}
+
+pub fn App.close(edit self) { @opened = none }
 
 fn best_matches(paths: [Text], query: Str) -> List<Size> {
   fuzzy.query(query).best_match_indexes(paths, paths.size)

@@ -5,6 +5,22 @@ pub type Difference = added(Version) | removed(Version) | altered(before: Versio
 
 pub data Change { path: Text, difference: Difference }
 
+// The old image's version, if it has one.
+pub fn Change.before(self) -> Version? {
+  match @difference {
+    :removed(version) | :altered(version, _) => version
+    :added(_) => none
+  }
+}
+
+// The new image's version, if it has one.
+pub fn Change.after(self) -> Version? {
+  match @difference {
+    :added(version) | :altered(_, version) => version
+    :removed(_) => none
+  }
+}
+
 // Returns the paths that differ, in order. A file that has only moved to another layer isn't one.
 pub fn between(before: Files, after: Files) -> List<Change> {
   var found = List<Change>()

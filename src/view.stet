@@ -1,4 +1,5 @@
 // What the screen shows, and what each key does.
+import codec
 import printf
 import unicode
 import extra/fuzzy
@@ -6,6 +7,7 @@ import extra/term_ui as ui
 import extra/tui { Color, Run, Style }
 import ./app { App, Image }
 import ./changes { Change, Difference }
+import ./layers { Version }
 
 const matched_style = Style { color: :cyan, bold: true, underline: true }
 
@@ -19,13 +21,18 @@ pub fn show(edit app: App) {
     change_list(edit app)
   })
 
-  if app.query.is_empty() {
-    if ui.is_pressed(:escape, help: "quit") { ui.quit() }
-  } else if ui.is_pressed(:escape, help: "clear the search") {
-    app.search("")
+  if ui.is_pressed(:escape) {
+    if app.query.is_empty() { ui.quit() } else { app.search("") }
   }
 
-  ui.key_help()
+  ui.label(list_help(app), style: ui.theme().muted)
+  if app.opened is some(change) { details(edit app, change) }
+}
+
+// ui.key_help would leave out the keys that the search box and the list handle.
+fn list_help(app: App) -> Text {
+  if app.opened is not none { return "" }
+  "up/down move  enter open  escape {if app.query.is_empty() { "quit" } else { "clear" }}"
 }
 
 fn summary(image: Image) -> Text {
@@ -39,8 +46,9 @@ fn count_title(app: App) -> Text {
 
 fn search_box(edit app: App) {
   var typed = copy app.query
-  _ = ui.text_input("search", edit typed, placeholder: "Type to search")
+  is_submitted = ui.text_input("search", edit typed, placeholder: "Type to search")
   if typed != app.query { app.search(typed) }
+  if is_submitted { app.open_selected() }
 }
 
 fn change_list(edit app: App) {
@@ -72,6 +80,28 @@ fn highlighted(path: Str, offsets: [Size]) -> List<Run> {
   }
 
   runs
+}
+
+fn details(edit app: App, change: Change) {
+  ui.dialog("details", kind(change.difference).0, width: :fixed(78), gap: 1, () => {
+    ui.text(printf.replace_control_chars(change.path), style: Style { bold: true })
+    version_details("Old:", app.before, change.before())
+    version_details("New:", app.after, change.after())
+    if ui.is_pressed(:escape, help: "back") { app.close() }
+    ui.key_help()
+  })
+}
+
+fn version_details(side: Str, image: Image, version: Version?) {
+  ui.row(gap: 1, () => {
+    ui.label(side, width: :fixed(4))
+    ui.column(width: :fill, () => {
+      present = version else return ui.text("not present")
+      ui.text(image.supplier(present))
+      ui.text(present.content.size.with_noun("byte", "bytes"))
+      ui.text(codec.hex(present.content.checksum), style: ui.theme().muted)
+    })
+  })
 }
 
 table kind(difference: Difference) -> (Str, Color) {

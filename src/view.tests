@@ -89,3 +89,45 @@ test "a path can't send commands to the terminal, or turn its text around" {
   var shown = browser_adding(["/a\x1b[2Jb\u{9b}c\u{202e}d"])
   expect rows(shown.press(each("", "abc"))) == ["added /a�[2Jb�c�d"]
 }
+
+test "opening a path shows which layer of each image supplies it" {
+  var shown = browser()
+  screen = shown.press("motd\r").text()
+  expect screen.contains("Old: layer 1 of 1: base") and screen.contains("6 bytes")
+  expect screen.contains("New: layer 2 of 2: update") and screen.contains("8 bytes")
+  expect screen.contains("66a045b452102c59d840ec097d59d9467e13a3f34f6494e539ffd32c1bb35f18")
+}
+
+test "an added or a removed path is present on one side only" {
+  var shown = browser()
+  added = shown.press("{down}\r").text()
+  expect added.contains("Old: not present") and added.contains("New: layer 2 of 2: update")
+  _ = shown.press(escape)
+  removed = shown.press("{down}\r").text()
+  expect removed.contains("Old: layer 1 of 1: base") and removed.contains("New: not present")
+}
+
+test "Esc goes back to the search as it was" {
+  var shown = browser()
+  before = shown.press("o{down}").text()
+  _ = shown.press("\rxyz{escape}")
+  expect shown.press("").text() == before and shown.app.selected == 1
+}
+
+test "Enter opens nothing when nothing matches" {
+  var shown = browser()
+  _ = shown.press("zzz\r")
+  expect shown.app.opened is none
+}
+
+test "no keys, on any size of screen, lose the cursor" (choices: List<u8>, columns: u8, lines: u8) {
+  var shown = browser()
+  shown.session.resize((columns % 100 + 1, lines % 30 + 1))
+  _ = shown.press("")
+  for choice in choices.first_items(30) {
+    events = shown.session.active_events()
+    shown.session.send_event(events[choice % events.size])
+    _ = shown.press("")
+    expect shown.app.selected < max(shown.app.row_count(), 1)
+  }
+}
