@@ -2,5 +2,8 @@ stet 55 sha384:26ddffcae810c9e652173bd82c143449b901fbec22662ef3d37be99e9c436ea6b
 
 // All that this program may access. If its code needs more, stet check says what to add.
 limits src/main.stet
-  may read $1, $2
-  may run nothing
+  may read $1, $2, $--blobs or blobs
+  // These two are for the pager, which is whatever the user's PAGER names.
+  may edit /dev/tty
+  may run anything
+  only src/pager may use user.any_pager

@@ -24,6 +24,8 @@ pub type App {
   pub selected: Size = 0,
   // The change whose details are showing.
   pub readonly opened: Change? = none,
+  // Why the open change couldn't be shown in the pager, or empty.
+  pub notice: Text = "",
 }
 
 pub fn App.new(take before: Image, take after: Image) -> App {
@@ -53,7 +55,10 @@ pub fn App.open_selected(edit self) {
   if @row_count() > 0 { @opened = @change_at(@selected) }
 }
 
-pub fn App.close(edit self) { @opened = none }
+pub fn App.close(edit self) {
+  @opened = none
+  @notice.clear()
+}
 
 fn best_matches(paths: [Text], query: Str) -> List<Size> {
   fuzzy.query(query).best_match_indexes(paths, paths.size)

@@ -1,4 +1,4 @@
-// layerdiff OLD NEW
+// layerdiff OLD NEW [--blobs DIR]
 //
 // Browses the files that differ between two image manifests.
 import cli
@@ -8,12 +8,17 @@ import terminal
 import extra/term_ui as ui
 import ./app { App, Image }
 import ./manifest
+import ./pager
 import ./view
 
 // Browses the files that differ between the image manifests OLD and NEW.
-data Options { before: cli.File, after: cli.File }
+data Options {
+  before: cli.File,
+  after: cli.File,
+  blobs: cli.File?,  // the folder of file contents, each named by its checksum (default: blobs)
+}
 
-Options is cli.Cli { before as "OLD", after as "NEW" }
+Options is cli.Cli { before as "OLD", after as "NEW", blobs as "--blobs DIR" }
 
 // How long the program has to finish after a signal such as SIGTERM.
 const time_to_stop = 5s
@@ -30,11 +35,13 @@ fn load(path: Path) -> Image {
 }
 
 // Takes over the terminal, runs the view until it ends, and then puts the terminal back.
-fn browse(edit app: App) -> ui.Ending {
+fn browse(edit app: App, blob_folder: Path) -> ui.Ending {
   (ending, received) = terminal.full_screen(time_to_stop, screen => with ScreenIo = screen.io() {
-    ui.run(edit app, (edit draft, edit provider) => with ui.View = edit provider {
-      view.show(edit draft)
-    })
+    ui.run_with_hand_over(
+      edit app,
+      (edit draft, edit provider) => with ui.View = edit provider { view.show(edit draft) },
+      on_hand_over: (edit current) => pager.show_opened(edit current, blob_folder, screen),
+    )
   })
 
   // If a signal stopped the program, it exits by that signal once main has returned.
@@ -48,7 +55,8 @@ fn main() -> u8 {
     return io.report(1, "layerdiff: {failure.message}")
   }
 
-  ending = browse(edit app) catch e {
+  blob_folder: Path = if options.blobs is some(folder) { folder.path() } else { "blobs" }
+  ending = browse(edit app, blob_folder) catch e {
     return io.report(1, "layerdiff: can't use the terminal: {e}")
   }
 

@@ -1,4 +1,7 @@
 // These tests run the real main on a fake terminal. Time is simulated, so waiting takes no time.
+import codec
+import exec { FakeExec, FakeStreams, Scripts }
+import sha256
 import sockets { FakeSignals }
 import system { FakeDisk, FakeEnv, FakeLog, FakeStdin, FakeStdout }
 import unix { FakeTerminal }
@@ -12,7 +15,9 @@ fn disk_with_images() -> FakeDisk {
 }
 
 with Env = FakeEnv { vars: Map(), arguments: ["v1", "v2"] },
-  Fs, Disk = disk_with_images(),
+  Exec, Scripts = FakeExec.new(),
+  Fs, Disk, FileInfo, FileControl = disk_with_images(),
+  Net = FakeStreams.new(),
   Log = FakeLog.new(),
   Signals = FakeSignals.new(),
   Stdin = FakeStdin { input: [], stays_open: true },
@@ -56,4 +61,42 @@ test "a missing manifest is reported" {
   run_as_written()
   io.remove("v1")
   expect main() == 1 and Log.lines.any(line => line.contains("no such file"))
+}
+
+// Stores the two versions of /etc/motd, the new one as `stored`.
+fn store_blobs(stored: Str = "Welcome\n") {
+  io.make_folders("blobs")
+  io.save("blobs/{codec.hex(sha256.sha256("Hello\n"))}", "Hello\n")
+  io.save("blobs/{codec.hex(sha256.sha256("Welcome\n"))}", stored)
+}
+
+// Opens /etc/motd, asks for the pager, types each of `keys` and then presses Ctrl-C.
+fn ask_for_pager(keys: [Str] = []) {
+  run_as_written()
+  Stdin.after(1s, "motd\r\r")
+  for index, key in keys { Stdin.after(1s * (index + 2), key) }
+  Stdin.after(10s, "\x03")
+  expect main() == 130 and Terminal.mode is :normal
+}
+
+test "with no pager, both versions are printed, and stay until Enter" {
+  Env.vars["PAGER"] = ""
+  store_blobs()
+  ask_for_pager(["\n"])
+  expect Stdout.out.contains("""
+    === old /etc/motd, from layer 1 of 1: base ===
+         1  Hello
+
+    === new /etc/motd, from layer 2 of 2: update ===
+         1  Welcome
+
+    Press Enter to go back.
+    """)
+}
+
+test "no pager starts if a blob has been tampered with" {
+  store_blobs("Goodbye\n")
+  ask_for_pager()
+  expect Stdout.out.contains("Can't show the new version: its blob doesn't match the manifest")
+  expect Exec.calls.is_empty() and not Stdout.out.contains("Goodbye")
 }

@@ -87,6 +87,9 @@ fn details(edit app: App, change: Change) {
     ui.text(printf.replace_control_chars(change.path), style: Style { bold: true })
     version_details("Old:", app.before, change.before())
     version_details("New:", app.after, change.after())
+    if not app.notice.is_empty() { ui.text(app.notice, style: ui.theme().error) }
+    has_two_versions = change.difference is :altered(_, _)
+    if has_two_versions and ui.is_pressed(:enter, help: "read both versions") { ui.hand_over() }
     if ui.is_pressed(:escape, help: "back") { app.close() }
     ui.key_help()
   })

@@ -131,3 +131,21 @@ test "no keys, on any size of screen, lose the cursor" (choices: List<u8>, colum
     expect shown.app.selected < max(shown.app.row_count(), 1)
   }
 }
+
+test "the pager is offered only for a path that has two versions" {
+  (typed, is_offered) = each(("motd", true), ("tool", false), ("index", false))
+  var shown = browser()
+  expect shown.press("{typed}\r").text().contains("read both versions") == is_offered
+  expect not shown.session.take_hand_over()
+  _ = shown.press("\r")
+  expect shown.session.take_hand_over() == is_offered
+}
+
+test "a notice stays with the path that it's about" {
+  var shown = browser()
+  _ = shown.press("\r")
+  shown.app.notice = "It isn't text"
+  expect shown.press("").text().contains("It isn't text")
+  _ = shown.press(escape)
+  expect not shown.press("{down}\r").text().contains("It isn't text")
+}

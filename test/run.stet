@@ -1,40 +1,40 @@
-// Types into the built program, PROGRAM, on a terminal of its own, and checks what it draws.
-//
-// Keep this to starting, a key or two and quitting. Test whole screens with a ui.Session.
-import exec
+// Takes the built program through a review, with a real child process as its pager.
+import codec
 import io
-import net
-import settings
-import tasks
-import extra/tui
+import sha256
+import ./driver { Running }
 
-// Plays the program's output on `screen`, which is a terminal emulator, until that shows `text`.
-fn wait_for(terminal: net.Conn, edit screen: tui.Pane, text: Str) {
-  while not screen.frame(0).text().contains(text) {
-    output = tasks.limit_waits(10s, () => terminal.next()) catch _ { none }
-    _ = screen.push(output else panic("it didn't show {text}, but {screen.frame(0).text()}"))
-  }
+fn save_image(manifest: Path, motd: Str) {
+  checksum = codec.hex(sha256.sha256(motd))
+  io.make_folders("blobs")
+  io.save("blobs/{checksum}", motd)
+  io.save(manifest, "layer base\nfile {motd.size} {checksum} /etc/motd\n")
+}
+
+fn open_motd(pager: Setting) -> Running {
+  var running = driver.start(pager)
+  running.press("", "altered  /etc/motd")
+  running.press("\r", "Old: layer 1 of 1: base")
+  running
+}
+
+fn leave(take running: Running) {
+  running.press("\x1b", "escape quit")
+  running.quit()
 }
 
 fn main() {
-  program = settings.program("PROGRAM") else panic("PROGRAM isn't set")
-  options = exec.Start {
-    input: :terminal,
-    output: :terminal,
-    rows: 24,
-    columns: 80,
-    input_permit: exec.any_input(),
-  }
+  save_image("v1", "Hello\n")
+  save_image("v2", "Welcome\n")
 
-  io.save("v1", "layer base\n")
-  io.save("v2", "layer base\nfile 0 {"0".repeat(64)} /etc/motd\n")
-  :started(child) = exec.start("{program} v1 v2", options) else panic("it didn't start")
-  terminal = Exec.stream(child, :input) else panic("it has no terminal")
-  var screen = tui.Pane.new(80, 24, 0)
-  wait_for(terminal, edit screen, "added    /etc/motd")
-  terminal.add("\x1b".bytes)
+  var paged = open_motd("tr a-z A-Z")
+  paged.press("\r", "Press Enter to go back.")
+  paged.press("", "1  HELLO")
+  paged.press("", "1  WELCOME")
+  paged.press("\r", "read both versions")
+  leave(paged)
 
-  // Read to the end, since it can't end while the terminal's buffer is full.
-  while tasks.limit_waits(10s, () => terminal.next()) is not none {}
-  if not exec.wait_for_end(child) is :exited(0) { panic("it didn't end cleanly") }
+  var failed = open_motd("exit 3")
+  failed.press("\r", "The pager failed")
+  leave(failed)
 }

@@ -1,0 +1,45 @@
+// Shows both versions of an altered file in the user's pager.
+import io
+import system
+import terminal
+import user
+import ./app { App, Image }
+import ./blobs
+import ./layers { Version }
+import ./page
+
+type NotShown { notice: Text }
+
+// Shows the change that's open. If it can't, it leaves a notice in the app that says why.
+pub fn show_opened(edit app: App, blob_folder: Path, screen: terminal.Screen) {
+  some(change) = app.opened else panic("the pager is offered only for an open change")
+  :altered(before, after) = change.difference else panic("the pager needs two versions")
+  app.notice = {
+    old_section = read_section("old", app.before, change.path, before, blob_folder)
+    new_section = read_section("new", app.after, change.path, after, blob_folder)
+    run_pager("{old_section}\n{new_section}", screen)
+    Text()
+  } catch failure {
+    failure.notice
+  }
+}
+
+fn read_section(side: Str, image: Image, path: Str, version: Version, blob_folder: Path) -> Text {
+  text = blobs.read_text(blob_folder, version.content) catch reason {
+    fail NotShown { notice: "Can't show the {side} version: {reason}" }
+  }
+
+  page.section("{side} {path}, from {image.supplier(version)}", text)
+}
+
+fn run_pager(text: Str, screen: terminal.Screen) {
+  screen.release_while(() => {
+    user.any_pager(add => add(text))
+
+    // A pager may print a short text and exit at once, and the screen would then cover it.
+    io.write_stdout("\nPress Enter to go back. ")
+    _ = io.read_stdin_line(system.no_limit)
+  }) catch e {
+    fail NotShown { notice: "The pager failed: {e}" }
+  }
+}

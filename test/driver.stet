@@ -1,0 +1,47 @@
+// Types into the built program, PROGRAM, on a terminal of its own, and watches what it draws.
+import exec
+import settings
+import tasks
+import extra/tui
+
+// `screen` is a terminal emulator, which the program's output is played on.
+pub type Running { child: exec.Child, screen: tui.Pane }
+
+// Starts the program on the manifests v1 and v2, in the working folder.
+pub fn start(pager: Setting) -> Running {
+  program = settings.program("PROGRAM") else panic("PROGRAM isn't set")
+  options = exec.Start {
+    input: :terminal,
+    output: :terminal,
+    rows: 24,
+    columns: 80,
+    settings: [
+      exec.EnvVar { name: "PAGER", value: pager },
+      exec.EnvVar { name: "TERM", value: "xterm" },
+    ],
+    input_permit: exec.any_input(),
+  }
+
+  :started(child) = exec.start("{program} v1 v2", options) else panic("it didn't start")
+  Running { child, screen: tui.Pane.new(80, 24, 0) }
+}
+
+// Types the keys, and waits until the screen shows `expected`.
+pub fn Running.press(edit self, keys: Str, expected: Str) {
+  terminal = Exec.stream(@child, :input) else panic("it has no terminal")
+  terminal.add(keys.bytes)
+  while not @screen.frame(0).text().contains(expected) {
+    output = tasks.limit_waits(30s, () => terminal.next()) catch _ { none }
+    _ = @screen.push(output else panic("it didn't show {expected}, but {@screen.frame(0).text()}"))
+  }
+}
+
+// Presses Esc, which has to end the program cleanly.
+pub fn Running.quit(take self) {
+  terminal = Exec.stream(@child, :input) else panic("it has no terminal")
+  terminal.add("\x1b".bytes)
+
+  // Read to the end, since it can't end while the terminal's buffer is full.
+  while tasks.limit_waits(30s, () => terminal.next()) is not none {}
+  if not exec.wait_for_end(@child) is :exited(0) { panic("it didn't end cleanly") }
+}
