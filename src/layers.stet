@@ -35,12 +35,13 @@ pub fn flatten(layers: [Layer]) -> Files {
   files
 }
 
-// What a group of layers hides in the layers below it.
+// What a group of layers hides in the layers below it. It borrows its paths, since copies of a
+// deep path's ancestors would take memory by the square of its length.
 type Mask {
   // Nothing shows at these paths or beneath them.
-  trees: Set<Text> = Set(),
+  trees: Set<Str> = Set(),
   // These paths are directories, so no file shows at them, though one beneath them may.
-  directories: Set<Text> = Set(),
+  directories: Set<Str> = Set(),
 }
 
 fn Mask.hides(self, path: Str) -> Bool {
@@ -48,14 +49,18 @@ fn Mask.hides(self, path: Str) -> Bool {
 }
 
 fn Mask.add(edit self, layer: Layer) {
-  for path in layer.deletions { @trees.add(path) }
+  from layer
+
+  for path in layer.deletions { @trees.put(path) }
   for path in layer.opaque_directories { @occupy(path) }
   for path, _ in layer.files { @occupy(path) }
 }
 
 fn Mask.occupy(edit self, path: Str) {
-  @trees.add(path)
-  for above in ancestors(path) { @directories.add(above) }
+  from path
+
+  @trees.put(path)
+  for above in ancestors(path) { @directories.put(above) }
 }
 
 // Returns the directories that a path is beneath, starting with the root.
