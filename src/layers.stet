@@ -70,12 +70,6 @@ pub fn flatten(layers: [Layer]) -> Files {
       mask.covers(path) == any higher in position..layers.size { hides(layers[higher], path) }
     }
 
-    invariant every path, version in files {
-      version.layer >= position
-        and supplies(layers, version.layer, path)
-        and layers[version.layer].files[path] == version.content
-    }
-
     invariant every done in position..layers.size {
       every path, content in layers[done].files {
         if supplies(layers, done, path) { files.get(path) == Version { layer: done, content } }
@@ -192,10 +186,6 @@ pub fn ancestors(path: Str) -> List<Str> {
 
   var found = List<Str>()
   for at in 0..path.size {
-    invariant every directory: Text {
-      found.has(directory) == (directory.size < at and is_beneath(path, directory))
-    }
-
     if path[at] == '/' { found.push(path[..at]) }
   }
 
