@@ -149,3 +149,9 @@ test "a notice stays with the path that it's about" {
   _ = shown.press(escape)
   expect not shown.press("{down}\r").text().contains("It isn't text")
 }
+
+test "the details can't send commands to the terminal either" {
+  var shown = browser("", "layer x\x1b[2Jy\n{file_line("/a\x1b[2Jb", "")}")
+  screen = shown.press("\r").text()
+  expect screen.contains("New: layer 1 of 1: x?[2Jy") and not screen.contains("\x1b")
+}
