@@ -17,3 +17,19 @@
 4. A path whose size and checksum match in both images is never listed.
 5. The text that I read in the pager is the text that the manifest describes.
 6. Nothing in an image can send commands to my terminal.
+
+## Other rules
+- A manifest is refused at its first mistake, with the line's number and exit code 1. Listing a
+  file twice in one layer, or as both a file and a directory, is a mistake. A marker that matches
+  nothing isn't, and nor is a manifest with no layers.
+- Only files are listed. A deleted directory shows as each file that it held.
+- A name that isn't UTF-8, or that has a line break, can't be written in a manifest. Spaces at the
+  end of a line are part of its path.
+- With no search, paths are in byte order. Changing the search moves the cursor to the first row.
+- Layers are numbered from 1, lowest first.
+- A file is text if it's UTF-8 with no NUL byte. If either version isn't, or its blob is missing, is
+  a link or doesn't match, the details say so and no pager starts.
+- The pager gets the old version and then the new, with numbered lines. A carriage return shows as
+  ␍, and any other control character but a tab as �.
+- After the pager, the program waits for Enter, since a pager may print a short text and exit.
+- Esc quits with exit code 0, and Ctrl-C with 130.
