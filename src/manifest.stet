@@ -1,5 +1,4 @@
 // Reads the text of a manifest. README.md describes the format.
-import arrays
 import codec
 import ./layers { Checksum, Content, Layer, ancestors }
 
@@ -89,7 +88,8 @@ fn parse_file(fields: Str) -> (Str, Content) {
 fn parse_checksum(hex: Str) -> Checksum? {
   digest = try codec.from_hex(hex)
   if digest.size != 32 { return none }
-  checksum: Checksum = arrays.filled_by(at => digest[at])
+  var checksum: Checksum = [0; 32]
+  for at, byte in digest { checksum[at] = byte }
   checksum
 }
 
