@@ -33,7 +33,8 @@ checksum in lower case. Only the files that you read need to be there.
 
 ## How it's checked
 **Proved,** for any layers:
-- A path under a deletion marker or an opaque directory in a higher layer is never present.
+- A layer's file is never present if a higher layer has a deletion marker at or above it, or an
+  opaque directory above it.
 - A file that no higher layer hides is present, with its own size, checksum and layer, and nothing
   else is. A single layer flattens to exactly its own files.
 - The list of changes has each changed path once, rightly called added, removed or altered, and
