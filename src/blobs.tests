@@ -1,3 +1,4 @@
+import file_details
 import system { FakeDisk }
 
 with Fs, Disk, FileInfo, FileControl = FakeDisk.new()
@@ -30,4 +31,21 @@ test "a missing blob or folder is reported" {
   expect read_text("blobs", content) fails :unreadable(io.Error { reason: :missing, .. })
   io.make_folders("blobs")
   expect read_text("blobs", content) fails :unreadable(io.Error { reason: :missing, .. })
+}
+
+test "a blob that's a link is refused, even if it leads to the right text" {
+  content = store("safe", "safe")
+  blob: Path = "blobs/{codec.hex(content.checksum)}"
+  (moved_to, target): (Path, Path) = each(("blobs/other", "other"), ("other", "/here/other"))
+  io.rename(blob, moved_to)
+  file_details.make_symlink(target, blob)
+  expect io.read_text(blob.any_links()) == "safe"
+  expect read_text("blobs", content) fails :unreadable(io.Error { reason: :link, .. })
+}
+
+test "a text that takes many reads comes back whole, and a NUL at its end is noticed" {
+  text = "naïve\n".repeat(40_000)
+  expect read_text("blobs", store(text, text)) == text
+  binary = concat([text, [0]])
+  expect read_text("blobs", store(binary, binary)) fails :not_text
 }

@@ -5,7 +5,7 @@ import sha256
 import sockets { FakeSignals }
 import system { FakeDisk, FakeEnv, FakeLog, FakeStdin, FakeStdout }
 import unix { FakeTerminal }
-import ./samples { new_manifest, old_manifest }
+import ./samples { file_line, new_manifest, old_manifest }
 
 fn disk_with_images() -> FakeDisk {
   var disk = FakeDisk.new()
@@ -99,4 +99,28 @@ test "no pager starts if a blob has been tampered with" {
   ask_for_pager()
   expect Stdout.out.contains("Can't show the new version: its blob doesn't match the manifest")
   expect Exec.calls.is_empty() and not Stdout.out.contains("Goodbye")
+}
+
+test "--blobs names the folder that the texts are read from" {
+  Env.vars["PAGER"] = ""
+  Env.arguments = ["v1", "v2", "--blobs", "contents"]
+  store_blobs()
+  io.rename("blobs", "contents")
+  ask_for_pager(["\n"])
+  expect Stdout.out.contains("1  Hello") and Stdout.out.contains("1  Welcome")
+}
+
+test "no pager starts if either version isn't text" {
+  (side, manifest_path): (Str, Path) = each(("old", "v1"), ("new", "v2"))
+  store_blobs()
+  io.save("blobs/{codec.hex(sha256.sha256("ELF\0"))}", "ELF\0")
+  io.save(manifest_path, "layer base\n{file_line("/etc/motd", "ELF\0")}")
+  ask_for_pager()
+  expect Stdout.out.contains("Can't show the {side} version: it isn't text")
+  expect Exec.calls.is_empty()
+}
+
+test "it needs two manifests" {
+  Env.arguments = ["v1"]
+  expect main() == 2 and Stdout.out.is_empty()
 }

@@ -3,6 +3,9 @@ import ./manifest
 import ./samples { file_line, new_manifest, old_manifest }
 
 const down = "\x1b[B"
+const up = "\x1b[A"
+const page_down = "\x1b[6~"
+const page_up = "\x1b[5~"
 const escape = "\x1b"
 
 type Browser { app: App, session: ui.Session = ui.Session.new((100, 24)) }
@@ -58,6 +61,26 @@ test "typing narrows the list, best match first, and moves the cursor there" {
   expect frame.text().contains("2 of 3 changed paths")
   expect ui.highlighted_text(frame).contains("/etc/motd")
   expect ui.highlighted_text(shown.press(down)).contains("/bin/remote-shutdown")
+}
+
+test "a capital makes the search heed case" {
+  var shown = browser_adding(["/Makefile", "/MAKEFILE", "/makefile"])
+  expect rows(shown.press("make")).size == 3
+  _ = shown.press(escape)
+  expect rows(shown.press("Make")) == ["added /Makefile"]
+}
+
+// Returns the row that the cursor is on, with single spaces.
+fn cursor_row(frame: tui.Frame) -> Text { ui.highlighted_text(frame).words().list().join(" ") }
+
+test "Page Down and Page Up move the cursor by a screen, and stop at the ends" {
+  var shown = browser_adding(List.filled_by(40, n => "/{n.zero_pad(2)}").map(path => path[..]))
+  expect rows(shown.press("")).size == 17
+  expect cursor_row(shown.press(page_down)) == "added /16"
+  expect cursor_row(shown.press(page_down + page_down)) == "added /39"
+  expect cursor_row(shown.press(page_up)) == "added /23"
+  expect cursor_row(shown.press(up)) == "added /22"
+  expect cursor_row(shown.press(page_up + page_up)) == "added /00"
 }
 
 test "Backspace widens the search, and Esc clears it before it quits" {
