@@ -1,4 +1,4 @@
-import ./samples { content }
+import ./samples { Step, build, content, without_mistakes, write }
 
 const sum = "ab".repeat(32)
 
@@ -33,6 +33,56 @@ test "layers, files and markers are read in order" {
 }
 
 expect parse("").is_empty()
+
+test "every marker of a layer counts" {
+  layers = parse("layer a\ndelete /a\nopaque /b\ndelete /c\nopaque /d\nlayer b\ndelete /e")
+  expect layers.map(layer => layer.deletions.keys()) == [["/a", "/c"], ["/e"]]
+  expect layers.map(layer => layer.opaque_directories.keys()) == [["/b", "/d"], []]
+}
+
+// Expects each kind of line to take /NAME as its path, exactly as it's written.
+fn expect_path_is_kept(name: Str) {
+  path = "/{name}"
+  ending = each("\n", "\r\n")
+  lines: List<Text> = [
+    "layer a",
+    "file 1 {sum} {path}",
+    "layer b",
+    "delete {path}",
+    "opaque {path}",
+  ]
+  layers = parse(lines.join(ending) + ending)
+  expect layers[0].files.keys() == [path]
+  expect layers[1].deletions.keys() == [path] and layers[1].opaque_directories.keys() == [path]
+}
+
+test "spaces at the end of a line are part of its path" {
+  expect_path_is_kept(each("a ", "a  ", "a\t", " ", "a\u{a0}"))
+}
+
+test "any name is read as it's written" (text: Text) {
+  // A name has no slash or line break, and the bracket keeps it from being empty, . or ..
+  expect_path_is_kept("[" + text.replace("/", "").replace("\n", "").replace("\r", ""))
+}
+
+test "a manifest with no mistake is read as the layers that it describes" (steps: List<Step>) {
+  valid = without_mistakes(steps)
+  expect parse(write(valid)) == build(valid)
+}
+
+test "a manifest is refused at the first line that contradicts its layer" (steps: List<Step>) {
+  for index in 0..steps.size {
+    if without_mistakes(steps[..=index]).size <= index {
+      _ = parse(write(steps)) catch invalid {
+        expect invalid.number == index + 2
+        expect invalid.problem is :repeated_file | :file_and_directory
+        return
+      }
+
+      panic("line {index + 2} was accepted")
+    }
+  }
+}
 
 test "a mistake is reported with its line" {
   expect parse("\ndelete /a") fails InvalidLine { number: 2, problem: :no_layer }

@@ -16,7 +16,7 @@ pub fn layer(files: [Text] = [], deletions: [Text] = [], opaque: [Text] = []) ->
 }
 
 // There are few paths, so that generated layers often meet. /a is a prefix of /ab, but not above
-// it.
+// it, and a space at the end makes another path.
 pub table Place | path: Str {
   a             | "/a"
   a_a           | "/a/a"
@@ -25,6 +25,7 @@ pub table Place | path: Str {
   ab            | "/ab"
   ab_a          | "/ab/a"
   b             | "/b"
+  b_and_space   | "/b "
 }
 
 // One step in generating an image.
@@ -48,6 +49,43 @@ pub fn build(steps: [Step]) -> List<Layer> {
   }
 
   lower + [top]
+}
+
+// Returns the manifest that parses to `build(steps)`. It has a first line, and then one for each
+// step.
+pub fn write(steps: [Step]) -> Text {
+  lines: List<Text> = steps.map(step => match step {
+    :file(place, is_large, is_filled) => {
+      "file {if is_large { 2 } else { 1 }} {(if is_filled { "01" } else { "00" }).repeat(32)} {place.path}"
+    }
+    :delete(place) => "delete {place.path}"
+    :opaque(place) => "opaque {place?.path else "/"}"
+    :next_layer => "layer sample"
+  })
+
+  "layer sample\n" + lines.join("\n")
+}
+
+// Whether a layer can't have both of these steps, in either order.
+pub fn contradict(first: Step, second: Step) -> Bool {
+  is_in_the_way(first, second) or is_in_the_way(second, first)
+}
+
+fn is_in_the_way(step: Step, other: Step) -> Bool {
+  :file(file, _, _) = step else return false
+  :file(place, _, _) | :opaque(some(place)) = other else return false
+  "{place.path}/".starts_with("{file.path}/")
+}
+
+// Leaves out each step that contradicts an earlier one in its layer.
+pub fn without_mistakes(steps: [Step]) -> List<Step> {
+  var kept = List<Step>(), layer_start = 0
+  for step in steps {
+    if step is :next_layer { layer_start = kept.size }
+    if not kept[layer_start..].any(earlier => contradict(earlier, step)) { kept.push(step) }
+  }
+
+  kept
 }
 
 // Returns the manifest's line for a file that holds this text.
