@@ -1,6 +1,7 @@
 // Reads the text of a manifest. README.md describes the format.
 import codec
-import ./layers { Checksum, Content, Layer, ancestors }
+import ./layers { Checksum, Content, Layer, ancestors, flatten, markers_hide_lower_layers }
+import ./manifest_meaning as meaning
 
 pub table Problem    | message: LogLine {
   not_utf8           | "the line isn't UTF-8"
@@ -19,15 +20,60 @@ pub data InvalidLine { number: Int, problem: Problem }
 
 // Returns the layers, lowest first.
 pub fn parse(source: [u8]) -> List<Layer> {
+  // Each layer has all that its lines say, exactly as they say it, and nothing else.
+  claim if succeeds {
+    source.utf8() is some(text) and meaning.describes(text.lines(), text.lines().size, result)
+  }
+
   var stack = List<Layer>(), directories = Set<Str>()
-  for index, line in decode(source).lines() {
-    if line.is_blank() or line.trim_start().starts_with("#") { continue }
+  lines = decode(source).lines()
+  for index, line in lines {
+    invariant meaning.describes(lines, index, stack)
+
+    if line.is_blank() or line.trim_start().starts_with("#") {
+      proof meaning.skipping_a_line(lines, index, stack)
+      continue
+    }
+
+    spec before = stack
     add_line(edit stack, edit directories, line) catch problem {
       fail InvalidLine { number: index + 1, problem }
     }
+
+    proof meaning.adding_a_line(lines, index, before, stack)
   }
 
   stack
+}
+
+// Rule 1, from the manifest's own text: a file under a marker's line is present only if that line's
+// layer or a higher one supplies it. The line is spelled out here, and not read by `meaning`.
+pub proof fn marker_lines_hide_lower_layers(source: Str, index: Size, marker: Text, path: Text) {
+  require index < source.lines().size, marker.starts_with("/"), marker != "/"
+  claim if parse(source) returns layers and flatten(layers) returns files {
+    line = source.lines()[index].bytes
+    is_under = path.bytes.starts_with(marker.bytes + ['/'])
+    is_deleted = line == "delete ".bytes + marker.bytes and (path == marker or is_under)
+    is_covered = line == "opaque ".bytes + marker.bytes and is_under
+    if (is_deleted or is_covered) and files.get(path) is some(version) {
+      version.layer + 1 >= meaning.layers_started(source.lines(), index + 1)
+    }
+  }
+
+  spelled = source.lines()[index]
+  prove if spelled.bytes == "delete ".bytes + marker.bytes {
+    meaning.states(spelled, :deletion(marker))
+  }
+
+  prove if spelled.bytes == "opaque ".bytes + marker.bytes {
+    meaning.states(spelled, :opaque(marker))
+  }
+
+  position = meaning.layers_started(source.lines(), index + 1) - 1
+  if parse(source) returns layers and position >= 0 {
+    prove position < layers.size
+    markers_hide_lower_layers(layers, position, marker, path)
+  }
 }
 
 fn decode(source: [u8]) -> Str {
@@ -40,6 +86,7 @@ fn decode(source: [u8]) -> Str {
 // `directories` has those that the top layer's lines have implied so far.
 fn add_line(edit stack: List<Layer>, edit directories: Set<Str>, line: Str) {
   from line
+  claim if succeeds { meaning.adds(line, old stack, stack) }
 
   (word, rest) = next_field(line.trim_start())
   if word == "layer" {
@@ -77,6 +124,8 @@ fn add_directories(layer: Layer, edit directories: Set<Str>, paths: [Str]) {
 }
 
 fn parse_file(fields: Str) -> (Str, Content) {
+  claim if succeeds { meaning.spells_file(fields, result.0, result.1) }
+
   (digits, after_size) = next_field(fields)
   (hex, path) = next_field(after_size)
   if path.is_empty() { fail Problem.incomplete_file }
@@ -86,6 +135,8 @@ fn parse_file(fields: Str) -> (Str, Content) {
 }
 
 fn parse_checksum(hex: Str) -> Checksum? {
+  claim if result is some(checksum) { codec.hex_decoded(hex) is some(bytes) and bytes == checksum }
+
   digest = try codec.from_hex(hex)
   if digest.size != 32 { return none }
   var checksum: Checksum = [0; 32]
@@ -102,6 +153,8 @@ fn parse_path(path: Str) -> Str {
 
 // Returns the text up to the first blank, and what follows that run of blanks.
 fn next_field(text: Str) -> (Str, Str) {
+  claim result.0.bytes == meaning.first_field(text) and result.1.bytes == meaning.other_fields(text)
+
   blanks = ascii_set(" \t")
   end = text.find_in(blanks) else text.size
   (text[..end], text[text.skip(end, blanks)..])
