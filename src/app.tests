@@ -24,3 +24,13 @@ test "a search lists each changed path that has the letters, once" (letters: Lis
   listed = List.filled_by(app.row_count(), row => app.change_at(row).path)
   expect listed.sorted() == paths.filter(path => has_in_order(path, query)).sorted()
 }
+
+test "a long list isn't cut short, with or without a search" {
+  paths = List.filled_by(5000, n => "/file{n.zero_pad(4)}")
+  var app = App.new(Image { name: "v1", layers: [] }, Image { name: "v2", layers: [layer(paths)] })
+  expect app.row_count() == 5000
+  for query in ["file", " ", ""] {
+    app.search(query)
+    expect List.filled_by(app.row_count(), row => app.change_at(row).path) == paths
+  }
+}

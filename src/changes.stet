@@ -45,6 +45,9 @@ pub fn between(before: Files, after: Files) -> List<Change> {
     if differs(before, after, path) { result.count(change => change.path == path) == 1 }
   }
 
+  // The paths are in byte order.
+  claim every at in 1..result.size { result[at - 1].path <= result[at].path }
+
   var found = List<Change>()
   for path, was in before {
     invariant every other: Text {

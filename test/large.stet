@@ -28,7 +28,10 @@ fn main() {
 
   var running = driver.start("cat")
   running.press("", "500,000 changed paths")
-  running.press("ge99/src/part199/f3999", "removed  /usr/lib/app/package99/src/part199/f3999.js")
+
+  // Every path has this letter, so none may be left out.
+  running.press("g", "500,000 of 500,000 changed paths")
+  running.press("e99/src/part199/f3999", "removed  /usr/lib/app/package99/src/part199/f3999.js")
   running.press("\r", "Old: layer 100 of 125: step 99")
   running.press("\x1b", "escape clear")
   running.press("\x1b", "escape quit")
