@@ -1,4 +1,4 @@
-import ./samples { Step, build, layer }
+import ./samples { Step, build, layer, unpack }
 
 // Returns each present path with the position of its layer, as in "/a@0".
 fn present(layers: [Layer]) -> Text {
@@ -32,25 +32,6 @@ test "a file and a directory replace each other" {
   expect present([layer(["/a"]), layer(["/a/x"])]) == "/a/x@1"
   expect present([layer(["/a"]), layer(opaque: ["/a"])]) == ""
   expect present([layer(["/a"]), layer(["/a/x"]), layer(deletions: ["/a/x"])]) == ""
-}
-
-// Unpacks the layers from the bottom up, as a container runtime does.
-fn unpack(layers: [Layer]) -> Files {
-  var disk = Files()
-  for position, next in layers {
-    for gone in next.deletions {
-      disk.retain((path, _) => not "{path}/".starts_with("{gone}/"))
-    }
-
-    for made in next.opaque_directories.keys() + next.files.keys() {
-      disk.retain((path, _) => not "{path}/".starts_with("{made}/"))
-      disk.retain((path, _) => not made.starts_with("{path}/"))
-    }
-
-    for path, content in next.files { disk[path] = Version { layer: position, content } }
-  }
-
-  disk
 }
 
 test "flattening agrees with unpacking" (steps: List<Step>) {

@@ -1,7 +1,7 @@
 // Builds layers and manifests for tests.
 import codec
 import sha256
-import ./layers { Content, Layer }
+import ./layers { Content, Files, Layer, Version }
 
 // Returns a content whose size and checksum are chosen separately.
 pub fn content(size: Int, fill: u8 = 0) -> Content { Content { size, checksum: [fill; 32] } }
@@ -49,6 +49,25 @@ pub fn build(steps: [Step]) -> List<Layer> {
   }
 
   lower + [top]
+}
+
+// Unpacks the layers from the bottom up, as a container runtime does.
+pub fn unpack(layers: [Layer]) -> Files {
+  var disk = Files()
+  for position, next in layers {
+    for gone in next.deletions {
+      disk.retain((path, _) => not "{path}/".starts_with("{gone}/"))
+    }
+
+    for made in next.opaque_directories.keys() + next.files.keys() {
+      disk.retain((path, _) => not "{path}/".starts_with("{made}/"))
+      disk.retain((path, _) => not made.starts_with("{path}/"))
+    }
+
+    for path, content in next.files { disk[path] = Version { layer: position, content } }
+  }
+
+  disk
 }
 
 // Returns the manifest that parses to `build(steps)`. It has a first line, and then one for each

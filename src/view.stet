@@ -52,6 +52,9 @@ fn search_box(edit app: App) {
 }
 
 fn change_list(edit app: App) {
+  // The list is given every row.
+  claim before ui.list(_, count) { count == (old app).row_count() }
+
   if app.changes.is_empty() { return ui.text("The two images have the same files.") }
   if app.row_count() == 0 { return ui.text("No changed path matches.") }
   query = fuzzy.query(app.query)

@@ -1,6 +1,8 @@
 // A Session runs the view with no terminal.
 import ./manifest
-import ./samples { file_line, new_manifest, old_manifest }
+import ./samples {
+  Place, Step, build, file_line, new_manifest, old_manifest, unpack, without_mistakes, write,
+}
 
 const down = "\x1b[B"
 const up = "\x1b[A"
@@ -21,11 +23,11 @@ fn Browser.press(edit self, keys: Str) -> tui.Frame {
   @session.render((edit provider) => with ui.View = edit provider { show(edit @app) })
 }
 
-// Returns the rows of the list, each with single spaces.
+// Returns the rows of the list, each with single spaces and without the scrollbar.
 fn rows(frame: tui.Frame) -> List<Text> {
   frame.text()
     .lines()
-    .map(line => line.replace("│", "").words().list().join(" "))
+    .map(line => line.replace("│", "").replace("┃", "").words().list().join(" "))
     .filter(line => line.cut(' ').0 is "added" | "removed" | "altered")
 }
 
@@ -177,4 +179,51 @@ test "the details can't send commands to the terminal either" {
   var shown = browser("", "layer x\x1b[2Jy\n{file_line("/a\x1b[2Jb", "")}")
   screen = shown.press("\r").text()
   expect screen.contains("New: layer 1 of 1: x?[2Jy") and not screen.contains("\x1b")
+}
+
+test "paging through a long list shows every changed path" {
+  paths = List.filled_by(1100, n => "/{n.zero_pad(4)}")
+  var shown = browser_adding(paths.map(path => path[..])), seen = Set<Text>()
+  shown.session.resize((30, 107))
+  for _ in 0..13 {
+    seen.extend(rows(shown.press(if seen.is_empty() { "" } else { page_down })))
+  }
+
+  expect seen.keys() == paths.map(path => "added {path}")
+}
+
+// Returns what the details should say of one image's version, with single spaces.
+fn expected_details(side: Str, version: Version?, layer_count: Size) -> Text {
+  present = version else return "{side} not present"
+  size = if present.content.size == 1 { "1 byte" } else { "2 bytes" }
+  checksum = "0{present.content.checksum[0]}".repeat(32)
+  "{side} layer {present.layer + 1} of {layer_count}: sample {size} {checksum}"
+}
+
+test "the screen agrees with unpacking both manifests" (
+  base: List<Step>,
+  old_steps: List<Step>,
+  new_steps: List<Step>,
+) {
+  old_image = without_mistakes(base + old_steps)
+  new_image = without_mistakes(base + new_steps)
+  (old_layers, new_layers) = (build(old_image), build(new_image))
+  (old_files, new_files) = (unpack(old_layers), unpack(new_layers))
+  var shown = browser(write(old_image), write(new_image)), expected = List<Text>()
+  listed = rows(shown.press(""))
+  for path in Place.all.map(place => place.path).sorted() {
+    (was, now) = (old_files.get(path), new_files.get(path))
+    if was?.content == now?.content { continue }
+    word = if was is none { "added" } else if now is none { "removed" } else { "altered" }
+    expected.push("{word} {path.trim_end()}")
+
+    screen = shown.press("\r").text().replace("│", "").words().list().join(" ")
+    expect shown.app.opened?.path == path
+    expect screen.contains(expected_details("Old:", was, old_layers.size))
+    expect screen.contains(expected_details("New:", now, new_layers.size))
+    _ = shown.press(escape)
+    _ = shown.press(down)
+  }
+
+  expect listed == expected
 }
