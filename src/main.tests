@@ -1,10 +1,10 @@
 // These tests run the real main on a fake terminal. Time is simulated, so waiting takes no time.
 import codec
-import exec { FakeExec, FakeStreams, Scripts }
+import exec { FakeExec, FakeStreams, Script, Scripts }
 import sha256
 import sockets { FakeSignals }
 import system { FakeDisk, FakeEnv, FakeLog, FakeStdin, FakeStdout }
-import unix { FakeTerminal }
+import unix { FakeProcess, FakeTerminal }
 import ./samples { file_line, new_manifest, old_manifest }
 
 fn disk_with_images() -> FakeDisk {
@@ -19,6 +19,7 @@ with Env = FakeEnv { vars: Map(), arguments: ["v1", "v2"] },
   Fs, Disk, FileInfo, FileControl = disk_with_images(),
   Net = FakeStreams.new(),
   Log = FakeLog.new(),
+  Process = FakeProcess.new(),
   Signals = FakeSignals.new(),
   Stdin = FakeStdin { input: [], stays_open: true },
   Stdout, Console = FakeStdout.new(),
@@ -123,4 +124,30 @@ test "no pager starts if either version isn't text" {
 test "it needs two manifests" {
   Env.arguments = ["v1"]
   expect main() == 2 and Stdout.out.is_empty()
+}
+
+// Saves an image of one layer that has one file, along with the file's blob.
+fn save_image(manifest_path: Path, layer_name: Str, path: Str, text: Str) {
+  io.make_folders("blobs")
+  io.save("blobs/{codec.hex(sha256.sha256(text))}", text)
+  io.save(manifest_path, "layer {layer_name}\n{file_line(path, text)}\n")
+}
+
+test "the pager's input is all of the old text and then all of the new" {
+  Exec.register("sh", Script { steps: [:read_to_end] })
+  save_image("v1", "first", "/etc/motd", " Hello \r\n")
+  save_image("v2", "second", "/etc/motd", "Welcome \n".repeat(9999))
+  ask_for_pager(["\n"])
+
+  var expected = "=== old /etc/motd, from layer 1 of 1: first ===\n     1   Hello ␍\n\n"
+  expected.add("=== new /etc/motd, from layer 1 of 1: second ===\n")
+  for number in 1..=9999 { expected.add("{number}".pad_start(6) + "  Welcome \n") }
+  expect Exec.calls.size == 1 and Exec.stdin_of(0) == expected
+}
+
+test "a pager that fails is reported, and the program carries on" {
+  Exec.register("sh", Script { code: 3, steps: [:read_to_end] })
+  store_blobs()
+  ask_for_pager()
+  expect Stdout.out.contains("The pager failed")
 }

@@ -4,7 +4,7 @@
 // pass for a heading.
 pub fn section(heading: Str, text: Str) -> Text {
   // The page has each of the text's lines, whole and in order.
-  claim result.bytes == "=== ".bytes + shown(heading) + " ===\n".bytes + body(text)
+  claim result.bytes == layout(heading, text)
 
   // Nothing in a file or a heading can send commands to the terminal.
   claim is_harmless(result)
@@ -62,6 +62,10 @@ pub spec fn is_harmless(text: Str) -> Bool {
 
 spec fn is_plain(line: Str) -> Bool {
   every char in line.chars { char == '\t' or not char.is_unsafe_to_print() }
+}
+
+pub spec fn layout(heading: [u8], text: [u8]) -> [u8] {
+  "=== ".bytes + shown(heading) + " ===\n".bytes + body(text)
 }
 
 spec fn body(text: [u8]) -> [u8] {

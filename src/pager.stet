@@ -1,17 +1,30 @@
 // Shows both versions of an altered file in the user's pager.
 import io
+import sha256
 import system
 import terminal
 import user
 import ./app { App, Image }
 import ./blobs
-import ./layers { Version }
+import ./layers { Content, Version }
 import ./page
 
 type NotShown { notice: Text }
 
 // Shows the change that's open. If it can't, it leaves a notice in the app that says why.
 pub fn show_opened(edit app: App, blob_folder: Path, screen: terminal.Screen) {
+  // The pager is given the open path's old text and then its new one, and nothing else.
+  claim before run_pager(text, _) {
+    (old app).opened?.difference is :altered(was, now) and any read_section returned first {
+      shows(first, was.content) and any read_section returned second {
+        shows(second, now.content) and text.bytes == first.bytes + ['\n'] + second.bytes
+      }
+    }
+  }
+
+  claim before run_pager(text, _) { page.is_harmless(text) }
+  claim never uses user.any_pager except [run_pager]
+
   some(change) = app.opened else panic("the pager is offered only for an open change")
   :altered(before, after) = change.difference else panic("the pager needs two versions")
   app.notice = {
@@ -24,7 +37,18 @@ pub fn show_opened(edit app: App, blob_folder: Path, screen: terminal.Screen) {
   }
 }
 
+// Whether this is the page of a text that has this size and checksum.
+spec fn shows(section: Str, content: Content) -> Bool {
+  any text: Text {
+    text.size == content.size
+      and sha256.sha256(text) == content.checksum
+      and any heading: Text { section.bytes == page.layout(heading, text) }
+  }
+}
+
 fn read_section(side: Str, image: Image, path: Str, version: Version, blob_folder: Path) -> Text {
+  claim if succeeds { shows(result, version.content) and page.is_harmless(result) }
+
   text = blobs.read_text(blob_folder, version.content) catch reason {
     fail NotShown { notice: "Can't show the {side} version: {reason}" }
   }
