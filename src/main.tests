@@ -151,3 +151,28 @@ test "a pager that fails is reported, and the program carries on" {
   ask_for_pager()
   expect Stdout.out.contains("The pager failed")
 }
+
+// A control character of each kind. The program itself sends escapes, so the tests put a mark after
+// each of these, and look for the two together.
+fn each_control() -> Str {
+  each("\x1b", "\x1b]0;", "\x07", "\x08", "\r", "\x7f", "\u{90}", "\u{9b}", "\u{202e}", "\u{2028}")
+}
+
+test "no name or text in an image reaches the terminal as a command" {
+  command = "{each_control()}§"
+  Env.vars["PAGER"] = ""
+  save_image("v1", "old{command}", "/motd{command}", "Hello{command}")
+  save_image("v2", "new{command}", "/motd{command}", "Welcome{command}")
+  ask_for_pager(["\n"])
+  has_shown_details = Stdout.out.contains(codec.hex(sha256.sha256("Welcome{command}")))
+  expect has_shown_details and Stdout.out.contains("1  Welcome")
+  expect not Stdout.out.contains(command)
+}
+
+test "a mistake in a manifest is reported without its control characters" {
+  run_as_written()
+  command = "{each_control()}§"
+  io.save("v2", "layer base\n{each("", "file ", "file 1 ", "delete ")}x{command} /a /b\n")
+  expect main() == 1 and Log.lines.any(line => line.contains("line 2: expected"))
+  expect not Log.lines.any(line => line.contains(command))
+}

@@ -227,3 +227,11 @@ test "the screen agrees with unpacking both manifests" (
 
   expect listed == expected
 }
+
+test "whatever a layer or a file is called, no control character is drawn" (text: Text) {
+  name = "x" + text.replace("/", "").replace("\n", "")
+  var shown = browser("", "layer {name}\n{file_line("/{name}", "")}")
+  for keys in ["", "x", "\r"] {
+    expect shown.press(keys).text().chars.all(char => char == '\n' or not char.is_unsafe_to_print())
+  }
+}
