@@ -80,13 +80,6 @@ pub proof fn rows_are_the_changed_paths(app: App, path: Text) {
   claim every row in 0..app.row_count() {
     every above in 0..row { app.change_at(above).path != app.change_at(row).path }
   }
-
-  if changes.differs(before, after, path) {
-    prove app.changes.count(change => change.path == path) == 1
-    if app.changes.find_where(change => change.path == path) is some(row) {
-      prove row < app.row_count() and app.change_at(row).path == path
-    }
-  }
 }
 
 // Narrows the rows to the paths that match, and puts the cursor on the best of them.

@@ -28,6 +28,7 @@ pub fn parse(source: [u8]) -> List<Layer> {
   var stack = List<Layer>(), directories = Set<Str>()
   lines = decode(source).lines()
   for index, line in lines {
+    // The claim above holds of the lines that have been read so far.
     invariant meaning.describes(lines, index, stack)
 
     if line.is_blank() or line.trim_start().starts_with("#") {
@@ -71,7 +72,6 @@ pub proof fn marker_lines_hide_lower_layers(source: Str, index: Size, marker: Te
 
   position = meaning.layers_started(source.lines(), index + 1) - 1
   if parse(source) returns layers and position >= 0 {
-    prove position < layers.size
     markers_hide_lower_layers(layers, position, marker, path)
   }
 }

@@ -84,7 +84,6 @@ pub proof fn adding_a_line(lines: [Str], index: Int, before: [Layer], after: [La
   claim describes(lines, index + 1, after)
 
   prove layers_started(lines, index + 1) == after.size
-  prove every earlier in 0..index { layers_started(lines, earlier + 1) <= before.size }
 }
 
 pub proof fn skipping_a_line(lines: [Str], index: Int, layers: [Layer]) {
@@ -96,9 +95,6 @@ pub proof fn skipping_a_line(lines: [Str], index: Int, layers: [Layer]) {
   if first_word(line).first() is some(letter) and 'a' <= letter <= 'z' {
     a_letter_is_not_blank(line, line.size - line.trim_start().size)
   }
-
-  prove first_word(line) != "layer" and every entry: Entry { not states(line, entry) }
-  prove layers_started(lines, index + 1) == layers.size
 }
 
 proof fn a_letter_is_not_blank(line: Str, at: Int) {
@@ -106,6 +102,4 @@ proof fn a_letter_is_not_blank(line: Str, at: Int) {
   claim not line.is_blank()
 
   utf8_chars_cut(line, at)
-  prove utf8_chars(line.bytes[at..]).first() == Int(line[at])
-  prove utf8_chars(line)[utf8_chars(line.bytes[..at]).size] == Int(line[at])
 }

@@ -35,10 +35,7 @@ fn printable(line: Str) -> Text {
   claim is_harmless(result)
 
   // Most lines are like this, and it's several times as fast.
-  if line.bytes.all(byte => byte is '\t' | ' '..='~') {
-    proof ascii_is_shown_as_it_is(line)
-    return line
-  }
+  if line.bytes.all(byte => byte is '\t' | ' '..='~') { return line }
 
   var safe = ""
   for char in line.chars {
@@ -90,17 +87,4 @@ spec fn shown(line: [u8]) -> [u8] {
 spec fn stand_in(char: Char) -> Char {
   if char == '\r' { return '␍' }
   if char != '\t' and char.is_unsafe_to_print() { '�' } else { char }
-}
-
-proof fn ascii_is_shown_as_it_is(line: Str) {
-  require every byte in line.bytes { byte is '\t' | ' '..='~' }
-  decreases line.size
-  claim shown(line) == line.bytes and is_plain(line)
-
-  if line.size > 0 {
-    rest: Str = line[1..]
-    ascii_is_shown_as_it_is(rest)
-    prove line.chars.remaining() == [Char(line[0])] + rest.chars.remaining()
-    prove "{stand_in(Char(line[0]))}".bytes == [line[0]]
-  }
 }
