@@ -95,6 +95,13 @@ test "with no pager, both versions are printed, and stay until Enter" {
     """)
 }
 
+test "the Enter that leaves the texts doesn't show them again" {
+  Env.vars["PAGER"] = ""
+  store_blobs()
+  ask_for_pager(["\r\n"])
+  expect Stdout.out.utf8_lossy().count("=== old /etc/motd") == 1
+}
+
 test "no pager starts if a blob has been tampered with" {
   store_blobs("Goodbye\n")
   ask_for_pager()

@@ -60,6 +60,10 @@ test "spaces at the end of a line are part of its path" {
   expect_path_is_kept(each("a ", "a  ", "a\t", " ", "a\u{a0}"))
 }
 
+test "a name may have dots, or look like a comment or another line" {
+  expect_path_is_kept(each(".profile", "...", "..a", "a/.b/c..", "#a", "a #b", "a delete /b"))
+}
+
 test "any name is read as it's written" (text: Text) {
   // A name has no slash or line break, and the bracket keeps it from being empty, . or ..
   expect_path_is_kept("[" + text.replace("/", "").replace("\n", "").replace("\r", ""))

@@ -123,6 +123,18 @@ test "opening a path shows which layer of each image supplies it" {
   expect screen.contains("66a045b452102c59d840ec097d59d9467e13a3f34f6494e539ffd32c1bb35f18")
 }
 
+test "the details name the layer that supplies a path, even if it isn't the top one" {
+  var shown = browser("", "layer low\nlayer middle\n{file_line("/a", "")}\nlayer high")
+  expect shown.press("\r").text().contains("New: layer 2 of 3: middle")
+}
+
+test "the details show all of a path that's too long for the list, direction marks too" {
+  long = "/" + "x".repeat(100)
+  var shown = browser_adding(["{long}/a\u{202e}b"])
+  expect not shown.press("").text().contains("/a�b")
+  expect shown.press("\r").text().replace("│", "").words().list().join("").contains("x/a�b")
+}
+
 test "an added or a removed path is present on one side only" {
   var shown = browser()
   added = shown.press("{down}\r").text()
