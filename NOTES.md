@@ -26,6 +26,7 @@
 - A name that isn't UTF-8, or that has a line break, can't be written in a manifest. Spaces at the
   end of a line are part of its path.
 - With no search, paths are in byte order. Changing the search moves the cursor to the first row.
+- A search ignores accents. Spaces divide it into words, which all have to match, in any order.
 - Layers are numbered from 1, lowest first.
 - A file is text if it's UTF-8 with no NUL byte. If either version isn't, or its blob is missing, is
   a link or doesn't match, the details say so and no pager starts.

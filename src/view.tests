@@ -72,6 +72,11 @@ test "a capital makes the search heed case" {
   expect rows(shown.press("Make")) == ["added /Makefile"]
 }
 
+test "a search's words may come in any order, and it ignores accents" {
+  var shown = browser_adding(["/etc/café", "/etc/hosts", "/opt/cafe"])
+  expect rows(shown.press("cafe etc")) == ["added /etc/café"]
+}
+
 // Returns the row that the cursor is on, with single spaces.
 fn cursor_row(frame: tui.Frame) -> Text { ui.highlighted_text(frame).words().list().join(" ") }
 
