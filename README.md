@@ -32,16 +32,22 @@ For the pager, put each file's contents in the `--blobs` folder (`./blobs` by de
 checksum in lower case. Only the files that you read need to be there.
 
 ## How it's checked
-**Proved,** for any layers:
-- A layer's file is never present if a higher layer has a deletion marker at or above it, or an
-  opaque directory above it.
-- A file that no higher layer hides is present, with its own size, checksum and layer, and nothing
-  else is. A single layer flattens to exactly its own files.
-- The list of changes has each changed path once, rightly called added, removed or altered, and
-  never a path whose size and checksum match.
+Run `stet prove --thorough`, and then `stet test --thorough --scripts`. The proofs rely on the claims
+of Stet's libraries, and say nothing of a run that panics or runs out of memory.
 
-**Checked on every call:** a text is read only if it has the manifest's size and checksum.
+| Part | Proved | Where the proof stops, and only tests go on |
+|-|-|-|
+| Reading a manifest | If it's accepted, each layer has the name, files and markers that its lines give, with each path exactly as it's written, and nothing else. | Which manifests are accepted or refused, and at which line. That includes refusing a second spelling of a path, and a line before the first layer. |
+| Flattening | A layer's file is never present if a higher layer has a deletion marker at or above it, or an opaque directory above it. A file that no higher layer hides is present, with its own size, checksum and layer, and nothing else is. A single layer flattens to exactly its own files. | Loading the two named files, as old and new. |
+| The list | With no search, it has one row for each changed path, in byte order, rightly called added, removed or altered, and none for a path whose size and checksum match. Opening the cursor's row gives the two images' versions of its path. | Handling keys, and drawing the rows and the details, including a layer's number and name. |
+| Searching | It's given every changed path and may return them all, and the rows always belong to the current search. | Which paths match, their order and their highlights. |
+| The pager | What's handed over is the open path's old text and then its new one, each line numbered, whole and in order. Only control characters are changed, and none is left but tabs and newlines. | What the headings say, piping it to the pager, showing a valid text at all, and refusing a blob that's binary or a link. |
 
-**Only tested:** reading manifests, the order of the list, searching it, drawing it, laying out the
-pager's text, and keeping an image's control characters from the terminal. One script browses two
-images of 500,000 files, which take about a second and 400 MB to open.
+**Checked on every call:** a text is read only if it has the manifest's size and checksum. The
+pager's proof rests on that check.
+
+**Also only tested:** keeping an image's control characters off the browser's own screen and out of
+error messages, and exit codes.
+
+One test generates pairs of manifests, and compares the screen with a plain model that unpacks them.
+One script browses two images of 500,000 files, which take a second or two and 400 MB to open.

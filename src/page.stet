@@ -61,6 +61,8 @@ spec fn is_plain(line: Str) -> Bool {
   every char in line.chars { char == '\t' or not char.is_unsafe_to_print() }
 }
 
+// What a page has to be. This repeats `section` and `printable` on purpose, and shares no code with
+// them, so that a slip in those can't change it too.
 pub spec fn layout(heading: [u8], text: [u8]) -> [u8] {
   "=== ".bytes + shown(heading) + " ===\n".bytes + body(text)
 }

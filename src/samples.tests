@@ -75,7 +75,8 @@ pub fn unpack(layers: [Layer]) -> Files {
 pub fn write(steps: [Step]) -> Text {
   lines: List<Text> = steps.map(step => match step {
     :file(place, is_large, is_filled) => {
-      "file {if is_large { 2 } else { 1 }} {(if is_filled { "01" } else { "00" }).repeat(32)} {place.path}"
+      checksum = (if is_filled { "01" } else { "00" }).repeat(32)
+      "file {if is_large { 2 } else { 1 }} {checksum} {place.path}"
     }
     :delete(place) => "delete {place.path}"
     :opaque(place) => "opaque {place?.path else "/"}"
