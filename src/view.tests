@@ -209,6 +209,16 @@ test "paging through a long list shows every changed path" {
   expect seen.keys() == paths.map(path => "added {path}")
 }
 
+// Returns what's inside the dialog, with single spaces, and without the rows that show beside it.
+fn details_text(frame: tui.Frame) -> Text {
+  var inside = ""
+  for line in frame.text().lines() {
+    if line.split_text("│").list() is [_, _, middle, _, _] { inside.add(" {middle}") }
+  }
+
+  inside.words().list().join(" ")
+}
+
 // Returns what the details should say of one image's version, with single spaces.
 fn expected_details(side: Str, version: Version?, layer_count: Size) -> Text {
   present = version else return "{side} not present"
@@ -234,7 +244,7 @@ test "the screen agrees with unpacking both manifests" (
     word = if was is none { "added" } else if now is none { "removed" } else { "altered" }
     expected.push("{word} {path.trim_end()}")
 
-    screen = shown.press("\r").text().replace("│", "").words().list().join(" ")
+    screen = details_text(shown.press("\r"))
     expect shown.app.opened?.path == path
     expect screen.contains(expected_details("Old:", was, old_layers.size))
     expect screen.contains(expected_details("New:", now, new_layers.size))
