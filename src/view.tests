@@ -262,3 +262,20 @@ test "whatever a layer or a file is called, no control character is drawn" (text
     expect shown.press(keys).text().chars.all(char => char == '\n' or not char.is_unsafe_to_print())
   }
 }
+
+// Returns what a person can make out in this text, given that these characters leave no mark.
+fn to_the_eye(text: Str) -> Text {
+  var seen = text.replace("\u{a0}", " ").replace("\u{3164}", " ").replace("\u{2800}", " ")
+  for unseen in ["\u{ad}", "\u{200b}", "\u{fe0f}", "\u{feff}", "\u{e0041}"] {
+    seen = seen.replace(unseen, "")
+  }
+
+  seen.trim_end()
+}
+
+test "a path with a blank or unseen character doesn't pass for the path without it" {
+  disguised = each("/bin/ls ", "/bin/ls\u{a0}", "/bin/l\u{200b}s", "/bin/ls\u{feff}")
+  var plain = browser_adding(["/bin/ls"]), shown = browser_adding([disguised])
+  expect to_the_eye(rows(shown.press(""))[0]) != to_the_eye(rows(plain.press(""))[0])
+  expect to_the_eye(details_text(shown.press("\r"))) != to_the_eye(details_text(plain.press("\r")))
+}
