@@ -279,3 +279,52 @@ test "a path with a blank or unseen character doesn't pass for the path without 
   expect to_the_eye(rows(shown.press(""))[0]) != to_the_eye(rows(plain.press(""))[0])
   expect to_the_eye(details_text(shown.press("\r"))) != to_the_eye(details_text(plain.press("\r")))
 }
+
+// Pieces of a name that are hard to see or to tell apart, or that look like a character's code.
+table Piece        | text: Str {
+  letter           | "é"
+  wide_letter      | "本"
+  directory        | "d/e"
+  space            | " "
+  no_break_space   | "\u{a0}"
+  hangul_filler    | "\u{3164}"
+  braille_blank    | "\u{2800}"
+  soft_hyphen      | "\u{ad}"
+  zero_width_space | "\u{200b}"
+  variation        | "\u{fe0f}"
+  byte_order_mark  | "\u{feff}"
+  tag              | "\u{e0041}"
+  tab              | "\t"
+  escape           | "\x1b"
+  direction_mark   | "\u{202e}"
+  replacement      | "�"
+  bracket          | "<"
+  code             | "<U+0020>"
+}
+
+// Returns the path that a person would read here, taking <U+0020> for that character.
+fn read_path(drawn: Str) -> Text {
+  var path = ""
+  for index, piece in to_the_eye(drawn).split_text("<U+").list() {
+    if index == 0 {
+      path.add(piece)
+      continue
+    }
+
+    (digits, some(rest)) = piece.cut('>') else panic("a code isn't closed")
+    code = digits.parse_digits(16) else panic("a code isn't hex")
+    path.push_char(Char.of(u32(code)) else panic("a code isn't a character"))
+    path.add(rest)
+  }
+
+  path
+}
+
+test "a person can read a path exactly, from its row or its details" (pieces: List<Piece>) {
+  path = "/a" + pieces.first_items(4).map(piece => piece.text).join("")
+  var shown = browser_adding([path])
+  expect read_path(ui.highlighted_text(shown.press("")).trim_prefix("added    ")) == path
+
+  lines = shown.press("\r").text().lines().filter(line => line.starts_with("││ /a"))
+  expect read_path(lines[0].trim_prefix("││ ").trim_suffix("││")) == path
+}
