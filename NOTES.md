@@ -25,6 +25,8 @@
 - Only files are listed. A deleted directory shows as each file that it held.
 - A name that isn't UTF-8, or that has a line break, can't be written in a manifest. Spaces at the
   end of a line are part of its path.
+- In a path, a character that's blank, unseen or a control shows as its code, such as `<U+200B>`.
+  So does `<`. An ordinary space does only at the path's end.
 - With no search, paths are in byte order. Changing the search moves the cursor to the first row.
 - A search ignores accents. Spaces divide it into words, which all have to match, in any order.
 - Layers are numbered from 1, lowest first.

@@ -152,6 +152,14 @@ test "the pager's input is all of the old text and then all of the new" {
   expect Exec.calls.size == 1 and Exec.stdin_of(0) == expected
 }
 
+test "the pager's headings show a path's unseen characters" {
+  Env.vars["PAGER"] = ""
+  save_image("v1", "first", "/motd\u{200b}", "Hello")
+  save_image("v2", "second", "/motd\u{200b}", "Welcome")
+  ask_for_pager(["\n"])
+  expect Stdout.out.contains("=== {each("old", "new")} /motd<U+200B>, from layer 1")
+}
+
 test "a pager that fails is reported, and the program carries on" {
   Exec.register("sh", Script { code: 3, steps: [:read_to_end] })
   store_blobs()

@@ -7,6 +7,7 @@ import user
 import ./app { App, Image }
 import ./blobs
 import ./layers { Content, Version }
+import ./legible
 import ./page
 
 type NotShown { notice: Text }
@@ -53,7 +54,7 @@ fn read_section(side: Str, image: Image, path: Str, version: Version, blob_folde
     fail NotShown { notice: "Can't show the {side} version: {reason}" }
   }
 
-  page.section("{side} {path}, from {image.supplier(version)}", text)
+  page.section("{side} {legible.path(path)}, from {image.supplier(version)}", text)
 }
 
 fn run_pager(text: Str, screen: terminal.Screen) {

@@ -1,6 +1,5 @@
 // What the screen shows, and what each key does.
 import codec
-import printf
 import unicode
 import extra/fuzzy
 import extra/term_ui as ui
@@ -8,6 +7,7 @@ import extra/tui { Color, Run, Style }
 import ./app { App, Image }
 import ./changes { Change, Difference }
 import ./layers { Version }
+import ./legible
 
 const matched_style = Style { color: :cyan, bold: true, underline: true }
 
@@ -76,9 +76,7 @@ fn highlighted(path: Str, offsets: [Size]) -> List<Run> {
   for letter in unicode.graphemes(path) {
     end = start + letter.size
     style = if offsets.any(offset => start <= offset < end) { matched_style } else { Style {} }
-
-    // The screen would drop a direction mark, and two different paths would then look alike.
-    runs.push(Run { text: printf.replace_control_chars(letter), style })
+    runs.push(Run { text: legible.path(letter, is_end: end == path.size), style })
     start = end
   }
 
@@ -87,7 +85,7 @@ fn highlighted(path: Str, offsets: [Size]) -> List<Run> {
 
 fn details(edit app: App, change: Change) {
   ui.dialog("details", kind(change.difference).0, width: :fixed(78), gap: 1, () => {
-    ui.text(printf.replace_control_chars(change.path), style: Style { bold: true })
+    ui.text(legible.path(change.path), style: Style { bold: true })
     version_details("Old:", app.before, change.before())
     version_details("New:", app.after, change.after())
     if not app.notice.is_empty() { ui.text(app.notice, style: ui.theme().error) }

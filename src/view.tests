@@ -112,12 +112,12 @@ test "the letters that matched stand out" {
 test "highlighting never changes a path" (path: Text, typed: Text) {
   query = fuzzy.query(each(typed, path, path.last_bytes(4)))
   runs = highlighted(path, query.match_offsets(path))
-  expect runs.map(run => run.text).join("") == printf.replace_control_chars(path)
+  expect runs.map(run => run.text).join("") == legible.path(path)
 }
 
 test "a path can't send commands to the terminal, or turn its text around" {
   var shown = browser_adding(["/a\x1b[2Jb\u{9b}c\u{202e}d"])
-  expect rows(shown.press(each("", "abc"))) == ["added /a�[2Jb�c�d"]
+  expect rows(shown.press(each("", "abc"))) == ["added /a<U+001B>[2Jb<U+009B>c<U+202E>d"]
 }
 
 test "opening a path shows which layer of each image supplies it" {
@@ -136,8 +136,8 @@ test "the details name the layer that supplies a path, even if it isn't the top 
 test "the details show all of a path that's too long for the list, direction marks too" {
   long = "/" + "x".repeat(100)
   var shown = browser_adding(["{long}/a\u{202e}b"])
-  expect not shown.press("").text().contains("/a�b")
-  expect shown.press("\r").text().replace("│", "").words().list().join("").contains("x/a�b")
+  expect not shown.press("").text().contains("/a<U+202E>b")
+  expect shown.press("\r").text().replace("│", "").words().list().join("").contains("x/a<U+202E>b")
 }
 
 test "an added or a removed path is present on one side only" {
@@ -209,14 +209,19 @@ test "paging through a long list shows every changed path" {
   expect seen.keys() == paths.map(path => "added {path}")
 }
 
-// Returns what's inside the dialog, with single spaces, and without the rows that show beside it.
-fn details_text(frame: tui.Frame) -> Text {
-  var inside = ""
+// Returns the dialog's lines, without the rows that show beside it.
+fn inside_dialog(frame: tui.Frame) -> List<Text> {
+  var inside = List<Text>()
   for line in frame.text().lines() {
-    if line.split_text("│").list() is [_, _, middle, _, _] { inside.add(" {middle}") }
+    if line.split_text("│").list() is [_, _, middle, _, _] { inside.push(middle) }
   }
 
-  inside.words().list().join(" ")
+  inside
+}
+
+// Returns what's inside the dialog, with single spaces.
+fn details_text(frame: tui.Frame) -> Text {
+  inside_dialog(frame).join(" ").words().list().join(" ")
 }
 
 // Returns what the details should say of one image's version, with single spaces.
@@ -242,7 +247,7 @@ test "the screen agrees with unpacking both manifests" (
     (was, now) = (old_files.get(path), new_files.get(path))
     if was?.content == now?.content { continue }
     word = if was is none { "added" } else if now is none { "removed" } else { "altered" }
-    expected.push("{word} {path.trim_end()}")
+    expected.push("{word} {path.replace(" ", "<U+0020>")}")
 
     screen = details_text(shown.press("\r"))
     expect shown.app.opened?.path == path
@@ -325,6 +330,6 @@ test "a person can read a path exactly, from its row or its details" (pieces: Li
   var shown = browser_adding([path])
   expect read_path(ui.highlighted_text(shown.press("")).trim_prefix("added    ")) == path
 
-  lines = shown.press("\r").text().lines().filter(line => line.starts_with("││ /a"))
-  expect read_path(lines[0].trim_prefix("││ ").trim_suffix("││")) == path
+  top = inside_dialog(shown.press("\r"))[0]
+  expect read_path(top.trim_prefix(" ")) == path
 }
