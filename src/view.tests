@@ -333,3 +333,11 @@ test "a person can read a path exactly, from its row or its details" (pieces: Li
   top = inside_dialog(shown.press("\r"))[0]
   expect read_path(top.trim_prefix(" ")) == path
 }
+
+test "files in one deep directory can be told apart in the list" {
+  directory = "/usr/local/lib/python3.11/site-packages/botocore/data/accessanalyzer/2019-11-01"
+  var shown = browser_adding(["{directory}/paginators-1.json", "{directory}/service-2.json"])
+  shown.session.resize((80, 24))
+  screen = shown.press(each("", "json")).text()
+  expect screen.contains("paginators-1.json") and screen.contains("service-2.json")
+}
