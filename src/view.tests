@@ -341,3 +341,11 @@ test "files in one deep directory can be told apart in the list" {
   screen = shown.press(each("", "json")).text()
   expect screen.contains("paginators-1.json") and screen.contains("service-2.json")
 }
+
+test "a row has all of its path, on any width of screen" (lengths: List<u8>, columns: u8) {
+  path = "/a" + lengths.first_items(6).map(length => "/" + "x".repeat(length % 30 + 1)).join("")
+  var shown = browser_adding([path])
+  shown.session.resize((30 + columns % 100, 40))
+  row = ui.highlighted_text(shown.press(each("", "a")))
+  expect row.words().list().join("") == "added{path}"
+}
