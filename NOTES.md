@@ -27,6 +27,7 @@
   end of a line are part of its path.
 - In a path, a character that's blank, unseen or a control shows as its code, such as `<U+200B>`.
   So does `<`. An ordinary space does only at the path's end.
+- A path that's too long for one line wraps, in the list as in the details.
 - With no search, paths are in byte order. Changing the search moves the cursor to the first row.
 - A search ignores accents. Spaces divide it into words, which all have to match, in any order.
 - Layers are numbered from 1, lowest first.

@@ -63,11 +63,13 @@ fn change_list(edit app: App) {
   })
 }
 
+// A long path wraps, since files in one deep directory differ only at the end.
 fn change_row(change: Change, query: fuzzy.Query) {
   (word, color) = kind(change.difference)
-  var runs: List<Run> = [Run { text: word.pad_end(9), style: Style { color } }]
-  runs.append(highlighted(change.path, query.match_offsets(change.path)))
-  ui.styled_text(runs, wraps: false)
+  ui.row(() => {
+    ui.label(word, style: Style { color }, width: :fixed(9))
+    ui.styled_text(highlighted(change.path, query.match_offsets(change.path)), width: :fill)
+  })
 }
 
 // Splits a path into runs, so that the letters at these byte offsets stand out, with their accents.

@@ -133,11 +133,11 @@ test "the details name the layer that supplies a path, even if it isn't the top 
   expect shown.press("\r").text().contains("New: layer 2 of 3: middle")
 }
 
-test "the details show all of a path that's too long for the list, direction marks too" {
+test "the list and the details show all of a long path, direction marks too" {
   long = "/" + "x".repeat(100)
   var shown = browser_adding(["{long}/a\u{202e}b"])
-  expect not shown.press("").text().contains("/a<U+202E>b")
-  expect shown.press("\r").text().replace("│", "").words().list().join("").contains("x/a<U+202E>b")
+  expect shown.press("").text().contains("/a<U+202E>b")
+  expect details_text(shown.press("\r")).replace(" ", "").contains("{long}/a<U+202E>b")
 }
 
 test "an added or a removed path is present on one side only" {
@@ -348,4 +348,18 @@ test "a row has all of its path, on any width of screen" (lengths: List<u8>, col
   shown.session.resize((30 + columns % 100, 40))
   row = ui.highlighted_text(shown.press(each("", "a")))
   expect row.words().list().join("") == "added{path}"
+}
+
+test "the cursor passes through rows that wrap, even one that's taller than the screen" {
+  paths =
+    List.filled_by(12, n => "/{n.zero_pad(2)}" + "/part".repeat(if n == 5 { 800 } else { 50 }))
+  var shown = browser_adding(paths.map(path => path[..]))
+  for n in 0..12 {
+    expect cursor_row(shown.press(if n == 0 { "" } else { down }))
+      .starts_with("added /{n.zero_pad(2)}")
+  }
+
+  for n in reverse 0..11 {
+    expect cursor_row(shown.press(up)).starts_with("added /{n.zero_pad(2)}")
+  }
 }
