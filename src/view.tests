@@ -363,3 +363,13 @@ test "the cursor passes through rows that wrap, even one that's taller than the 
     expect cursor_row(shown.press(up)).starts_with("added /{n.zero_pad(2)}")
   }
 }
+
+test "a long layer name doesn't hide the new version, or why the pager didn't start" {
+  name = "RUN set -eux;" + " apt-get install -y --no-install-recommends gcc;".repeat(40)
+  var shown =
+    browser("layer {name}\n{file_line("/a", "1")}", "layer {name}\n{file_line("/a", "2")}")
+  _ = shown.press("\r")
+  shown.app.notice = "It isn't text"
+  screen = shown.press("").text()
+  expect screen.contains("New: layer 1 of 1: RUN set -eux;") and screen.contains("It isn't text")
+}
