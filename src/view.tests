@@ -373,3 +373,38 @@ test "a long layer name doesn't hide the new version, or why the pager didn't st
   screen = shown.press("").text()
   expect screen.contains("New: layer 1 of 1: RUN set -eux;") and screen.contains("It isn't text")
 }
+
+// Opens an altered file, which has a path and two layer names of about these lengths.
+fn long_details(path_length: u8, old_length: u8, new_length: u8) -> Browser {
+  path = "/" + "p".repeat(path_length % 140 + 1)
+  var shown = browser(
+    "layer old{" word".repeat(old_length)}\n{file_line(path, "1")}",
+    "layer new{" word".repeat(new_length)}\n{file_line(path, "22")}",
+  )
+  _ = shown.press("\r")
+  shown
+}
+
+test "both versions fit on a screen of 80 by 24, whatever their layers are called" (
+  lengths: (u8, u8, u8),
+) {
+  var shown = long_details(lengths.0, lengths.1, lengths.2)
+  shown.session.resize((80, 24))
+  screen = shown.press("").text()
+  expect screen.contains("Old: layer 1 of 1: old") and screen.contains("1 byte")
+  expect screen.contains("New: layer 1 of 1: new") and screen.contains("2 bytes")
+  expect screen.contains("read both versions")
+}
+
+test "a notice is seen at once, on a short screen and after scrolling" (
+  lengths: (u8, u8, u8),
+  lines: u8,
+  has_scrolled: Bool,
+) {
+  var shown = long_details(lengths.0, lengths.1, lengths.2)
+  shown.session.resize((80, 8 + lines % 20))
+  _ = shown.press("")
+  if has_scrolled { _ = shown.press(page_down) }
+  shown.app.notice = "It isn't text"
+  expect shown.press("").text().contains("It isn't text")
+}
