@@ -30,7 +30,8 @@
 - A path that's too long for one line wraps, in the list as in the details.
 - With no search, paths are in byte order. Changing the search moves the cursor to the first row.
 - A search ignores accents. Spaces divide it into words, which all have to match, in any order.
-- Layers are numbered from 1, lowest first.
+- Layers are numbered from 1, lowest first. The details cut a long name after four lines. On a short
+  screen they scroll, but a notice and the keys stay in view.
 - A file is text if it's UTF-8 with no NUL byte. If either version isn't, or its blob is missing, is
   a link or doesn't match, the details say so and no pager starts.
 - The pager gets the old version and then the new, with numbered lines. A carriage return shows as

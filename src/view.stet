@@ -11,6 +11,9 @@ import ./legible
 
 const matched_style = Style { color: :cyan, bold: true, underline: true }
 
+// A layer is often named by its whole RUN command. This leaves room for both versions in 24 rows.
+const max_name_rows = 4
+
 // This runs again after every key, so change the state only inside a handler.
 pub fn show(edit app: App) {
   ui.label("Old: {summary(app.before)}")
@@ -87,9 +90,13 @@ fn highlighted(path: Str, offsets: [Size]) -> List<Run> {
 
 fn details(edit app: App, change: Change) {
   ui.dialog("details", kind(change.difference).0, width: :fixed(78), gap: 1, () => {
-    ui.text(legible.path(change.path), style: Style { bold: true })
-    version_details("Old:", app.before, change.before())
-    version_details("New:", app.after, change.after())
+    // Only this part scrolls, so that the notice and the keys are always in view.
+    ui.scroll("versions", height: :fit, () => ui.column(gap: 1, () => {
+      ui.text(legible.path(change.path), style: Style { bold: true })
+      version_details("Old:", app.before, change.before())
+      version_details("New:", app.after, change.after())
+    }))
+
     if not app.notice.is_empty() { ui.text(app.notice, style: ui.theme().error) }
     has_two_versions = change.difference is :altered(_, _)
     if has_two_versions and ui.is_pressed(:enter, help: "read both versions") { ui.hand_over() }
@@ -103,7 +110,7 @@ fn version_details(side: Str, image: Image, version: Version?) {
     ui.label(side, width: :fixed(4))
     ui.column(width: :fill, () => {
       present = version else return ui.text("not present")
-      ui.text(image.supplier(present))
+      ui.column(height: :at_most(max_name_rows), () => ui.text(image.supplier(present)))
       ui.text(present.content.size.with_noun("byte", "bytes"))
       ui.text(codec.hex(present.content.checksum), style: ui.theme().muted)
     })

@@ -408,3 +408,10 @@ test "a notice is seen at once, on a short screen and after scrolling" (
   shown.app.notice = "It isn't text"
   expect shown.press("").text().contains("It isn't text")
 }
+
+test "on a short screen, the arrows scroll the details to the new version" {
+  var shown = long_details(0, 0, 0)
+  shown.session.resize((80, 9))
+  expect not shown.press("").text().contains("2 bytes")
+  expect shown.press(down.repeat(9)).text().contains("2 bytes")
+}
