@@ -37,11 +37,15 @@ pub fn Running.press(edit self, keys: Str, expected: Str) {
 }
 
 // Presses Esc, which has to end the program cleanly.
-pub fn Running.quit(take self) {
+pub fn Running.quit(take self) { @end_with("\x1b", 0) }
+
+// Presses a key that has to end the program with this exit code.
+pub fn Running.end_with(take self, key: Str, code: Int) {
   terminal = Exec.stream(@child, :input) else panic("it has no terminal")
-  terminal.add("\x1b".bytes)
+  terminal.add(key.bytes)
 
   // Read to the end, since it can't end while the terminal's buffer is full.
   while tasks.limit_waits(30s, () => terminal.next()) is not none {}
-  if not exec.wait_for_end(@child) is :exited(0) { panic("it didn't end cleanly") }
+  :exited(actual) = exec.wait_for_end(@child) else panic("it didn't end cleanly")
+  if actual != code { panic("it exited with {actual}") }
 }

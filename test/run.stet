@@ -34,6 +34,10 @@ fn main() {
   paged.press("\r", "read both versions")
   leave(paged)
 
+  var waiting = open_motd("cat")
+  waiting.press("\r", "Press Enter to go back.")
+  waiting.end_with("\x03", 130)
+
   var failed = open_motd("exit 3")
   failed.press("\r", "The pager failed")
   leave(failed)
