@@ -23,6 +23,23 @@ fn leave(take running: Running) {
   running.quit()
 }
 
+// Wherever the program waits for a key, Ctrl-C ends it.
+fn interrupt_at_each_step() {
+  steps: List<(Str, Str)> = [
+    ("", "escape quit"),
+    ("motd", "escape clear"),
+    ("\r", "read both versions"),
+    ("\r", "Press Enter to go back."),
+    ("\r", "read both versions"),
+  ]
+
+  for last in 0..steps.size {
+    var running = driver.start("cat")
+    for (keys, expected) in steps[..=last] { running.press(keys, expected) }
+    running.end_with("\x03", 130)
+  }
+}
+
 fn main() {
   save_image("v1", "Hello\n")
   save_image("v2", "Welcome\n")
@@ -34,11 +51,9 @@ fn main() {
   paged.press("\r", "read both versions")
   leave(paged)
 
-  var waiting = open_motd("cat")
-  waiting.press("\r", "Press Enter to go back.")
-  waiting.end_with("\x03", 130)
-
   var failed = open_motd("exit 3")
   failed.press("\r", "The pager failed")
   leave(failed)
+
+  interrupt_at_each_step()
 }
