@@ -37,4 +37,4 @@
 - The pager gets the old version and then the new, with numbered lines. A carriage return shows as
   ␍, and any other control character but a tab as �.
 - After the pager, the program waits for Enter, since a pager may print a short text and exit.
-- Esc quits with exit code 0, and Ctrl-C with 130.
+- Esc quits with exit code 0, and Ctrl-C with 130. While the pager runs, Ctrl-C goes to the pager.

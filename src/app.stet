@@ -26,6 +26,8 @@ pub type App {
   pub readonly opened: Change? = none,
   // Why the open change couldn't be shown in the pager, or empty.
   pub notice: Text = "",
+  // Whether Ctrl-C was pressed at the wait after the pager, where the view doesn't get the keys.
+  pub is_interrupted: Bool = false,
 }
   // The changes are those between these two images, and the rows are never out of date.
   claim @changes.value == changes.between(flatten(@before.layers), flatten(@after.layers))

@@ -46,7 +46,7 @@ fn browse(edit app: App, blob_folder: Path) -> ui.Ending {
 
   // If a signal stopped the program, it exits by that signal once main has returned.
   if received is some(signal) { Signals.exit_with_signal(signal) }
-  ending
+  if app.is_interrupted { :interrupted } else { ending }
 }
 
 fn main() -> u8 {

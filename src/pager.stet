@@ -1,6 +1,7 @@
 // Shows both versions of an altered file in the user's pager.
 import io
 import sha256
+import sockets
 import system
 import terminal
 import user
@@ -10,7 +11,11 @@ import ./layers { Content, Version }
 import ./legible
 import ./page
 
+// How long the wait for Enter has to end after Ctrl-C.
+const time_to_stop = 5s
+
 type NotShown { notice: Text }
+type Reply = go_back | interrupted
 
 // Shows the change that's open. If it can't, it leaves a notice in the app that says why.
 pub fn show_opened(edit app: App, blob_folder: Path, screen: terminal.Screen) {
@@ -31,7 +36,7 @@ pub fn show_opened(edit app: App, blob_folder: Path, screen: terminal.Screen) {
   app.notice = {
     old_section = read_section("old", app.before, change.path, before, blob_folder)
     new_section = read_section("new", app.after, change.path, after, blob_folder)
-    run_pager("{old_section}\n{new_section}", screen)
+    app.is_interrupted = run_pager("{old_section}\n{new_section}", screen) is :interrupted
     Text()
   } catch failure {
     failure.notice
@@ -57,14 +62,23 @@ fn read_section(side: Str, image: Image, path: Str, version: Version, blob_folde
   page.section("{side} {legible.path(path)}, from {image.supplier(version)}", text)
 }
 
-fn run_pager(text: Str, screen: terminal.Screen) {
+fn run_pager(text: Str, screen: terminal.Screen) -> Reply {
   screen.release_while(() => {
     user.any_pager(add => add(text))
 
     // A pager may print a short text and exit at once, and the screen would then cover it.
-    io.write_stdout("\nPress Enter to go back. ")
-    _ = io.read_stdin_line(system.no_limit)
+    wait_for_enter()
   }) catch e {
     fail NotShown { notice: "The pager failed: {e}" }
   }
+}
+
+// While the terminal is released, Ctrl-C is a signal, which is ignored unless it's asked for.
+fn wait_for_enter() -> Reply {
+  (_, received) = sockets.until_signal([:int], time_to_stop, () => {
+    io.write_stdout("\nPress Enter to go back. ")
+    _ = io.read_stdin_line(system.no_limit) catch io.Error { reason: :canceled, .. } { none }
+  })
+
+  if received is none { :go_back } else { :interrupted }
 }

@@ -16,6 +16,7 @@ const max_name_rows = 4
 
 // This runs again after every key, so change the state only inside a handler.
 pub fn show(edit app: App) {
+  if app.is_interrupted { ui.quit() }
   ui.label("Old: {summary(app.before)}")
   ui.label("New: {summary(app.after)}")
   ui.panel(count_title(app), height: :fill, () => {
