@@ -93,6 +93,11 @@ test "a mistake is reported with its line" {
   expect parse(concat(["layer a\n\n", [0xff]])) fails InvalidLine { number: 3, problem: :not_utf8 }
 }
 
+test "a line that isn't UTF-8 doesn't hide an earlier mistake" {
+  source = concat(["layer a\nremove /a\n\n", [0xff]])
+  expect parse(source) fails InvalidLine { number: 2, problem: :unknown_word }
+}
+
 test "a line needs its word and all of its fields" {
   expect problem_in("remove /a") == :unknown_word
   expect problem_in("layer  ") == :no_name
