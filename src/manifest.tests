@@ -98,6 +98,42 @@ test "a line that isn't UTF-8 doesn't hide an earlier mistake" {
   expect parse(source) fails InvalidLine { number: 2, problem: :unknown_word }
 }
 
+// Lines that are right, lines that are wrong, and lines that are wrong after certain others.
+table Line     | text: Str {
+  blank        | ""
+  layer        | "layer a"
+  file         | "file 1 {sum} /a"
+  directory    | "opaque /a"
+  no_name      | "layer"
+  unknown_word | "remove /a"
+  incomplete   | "file 1"
+  bad_size     | "file x {sum} /b"
+  bad_checksum | "file 1 x /b"
+  bad_path     | "delete a"
+  not_utf8     | "delete /caf"
+}
+
+fn mistake_in(lines: [Line]) -> InvalidLine? {
+  var source = List<u8>()
+  for line in lines {
+    source.extend(line.text)
+    if line is :not_utf8 { source.push(0xe9) }
+    source.push('\n')
+  }
+
+  _ = parse(source) catch invalid { return invalid }
+  none
+}
+
+test "the mistake that's reported is the first, whatever follows it" (lines: List<Line>) {
+  for count in 1..=lines.size {
+    if mistake_in(lines[..count]) is some(first) {
+      expect first.number == count and mistake_in(lines) == first
+      return
+    }
+  }
+}
+
 test "a line needs its word and all of its fields" {
   expect problem_in("remove /a") == :unknown_word
   expect problem_in("layer  ") == :no_name
