@@ -25,8 +25,19 @@ pub fn parse(source: [u8]) -> List<Layer> {
     source.utf8() is some(text) and meaning.describes(text.lines(), text.lines().size, result)
   }
 
+  if source.utf8() is some(text) { return parse_lines(text.lines()) }
+  index = source.split('\n').list().find_where(line => line.utf8() is none)
+    else panic("text is UTF-8 if each of its lines is")
+
+  // A mistake on an earlier line comes first.
+  _ = parse_lines(source.utf8_lossy().lines()[..index])
+  fail InvalidLine { number: index + 1, problem: :not_utf8 }
+}
+
+fn parse_lines(lines: [Str]) -> List<Layer> {
+  claim if succeeds { meaning.describes(lines, lines.size, result) }
+
   var stack = List<Layer>(), directories = Set<Str>()
-  lines = decode(source).lines()
   for index, line in lines {
     // The claim above holds of the lines that have been read so far.
     invariant meaning.describes(lines, index, stack)
@@ -74,13 +85,6 @@ pub proof fn marker_lines_hide_lower_layers(source: Str, index: Size, marker: Te
   if parse(source) returns layers and position >= 0 {
     markers_hide_lower_layers(layers, position, marker, path)
   }
-}
-
-fn decode(source: [u8]) -> Str {
-  if source.utf8() is some(text) { return text }
-  index = source.split('\n').list().find_where(line => line.utf8() is none)
-    else panic("text is UTF-8 if each of its lines is")
-  fail InvalidLine { number: index + 1, problem: :not_utf8 }
 }
 
 // `directories` has those that the top layer's lines have implied so far.

@@ -134,6 +134,14 @@ test "the mistake that's reported is the first, whatever follows it" (lines: Lis
   }
 }
 
+test "any bytes are read or refused, without a panic" (bytes: List<u8>) {
+  source = concat([each("", "\u{feff}", "\u{feff}\n", "layer a\r\n\n"), bytes])
+  _ = parse(source) catch invalid {
+    expect 1 <= invalid.number <= source.split('\n').count()
+    return
+  }
+}
+
 test "a line needs its word and all of its fields" {
   expect problem_in("remove /a") == :unknown_word
   expect problem_in("layer  ") == :no_name
