@@ -82,6 +82,9 @@ pub proof fn rows_are_the_changed_paths(app: App, path: Text) {
   claim every row in 0..app.row_count() {
     every above in 0..row { app.change_at(above).path != app.change_at(row).path }
   }
+
+  // The rows are in byte order.
+  claim every row in 1..app.row_count() { app.change_at(row - 1).path < app.change_at(row).path }
 }
 
 // Narrows the rows to the paths that match, and puts the cursor on the best of them.
