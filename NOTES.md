@@ -8,6 +8,24 @@
   directory at /a, hides a lower file at /a.
 - **Does a deletion marker hide its own layer's files?** No. Like an opaque directory, it acts
   only on the layers below, wherever it's written in its layer.
+- **Should a manifest have to end with a closing line?** It has none, so one that was cut short, or
+  is empty, is usually accepted. Files that its lost lines add are then never listed. A required
+  `end` line would catch that, but every manifest would have to be written again.
+- **Should changed permissions, owners and links be listed?** The spec compares only sizes and
+  checksums, so a file that has only become setuid isn't listed. The format would need more fields.
+- **Should a manifest be able to name any file?** A name that isn't UTF-8 or has a line break can't
+  be written, and a carriage return at the end of a name is read as the line's ending, so the file
+  is taken for another. Escapes would allow them all, but would change what a backslash means.
+- **Should a marker that matches nothing be reported?** It's accepted, since it's harmless in a real
+  image. But a mistyped one, such as `delete /a` with a space after it, silently deletes nothing.
+- **Should look-alike letters in a path be marked?** They aren't, so a Cyrillic а passes for a Latin
+  a, and the two ways to write é look the same. A space where a long path wraps can't be seen
+  either. Showing all but ASCII as codes would make names in other languages unreadable.
+- **Should the pager show texts more exactly?** Most control characters show as the same �, and a
+  real ␍ looks like a carriage return, so two versions can look alike. A line that the pager wraps
+  can also imitate a heading. Codes, as in paths, and wrapping the lines here would prevent both.
+- **Should more files be readable in the pager?** An added or removed file isn't, nor is Latin-1
+  text, nor a blob that's a link. The spec asks only for files whose two versions are both text.
 
 ## Rules that must always hold
 1. A path under a deletion marker or an opaque directory in a higher layer never shows as present.
@@ -23,8 +41,8 @@
   file twice in one layer, or as both a file and a directory, is a mistake. A marker that matches
   nothing isn't, and nor is a manifest with no layers.
 - Only files are listed. A deleted directory shows as each file that it held.
-- A name that isn't UTF-8, or that has a line break, can't be written in a manifest. Spaces at the
-  end of a line are part of its path.
+- Spaces at the end of a line are part of its path.
+- A manifest may be a pipe, as in `<(command)`, but not standard input, which is for the keys.
 - In a path, a character that's blank, unseen or a control shows as its code, such as `<U+200B>`.
   So does `<`. An ordinary space does only at the path's end.
 - A path that's too long for one line wraps, in the list as in the details.
@@ -33,7 +51,8 @@
 - Layers are numbered from 1, lowest first. The details cut a long name after four lines. On a short
   screen they scroll, but a notice and the keys stay in view.
 - A file is text if it's UTF-8 with no NUL byte. If either version isn't, or its blob is missing, is
-  a link or doesn't match, the details say so and no pager starts.
+  a link or doesn't match, the details say so and no pager starts. A blob of the right size that has
+  a NUL is called "not text" before its checksum is compared.
 - The pager gets the old version and then the new, with numbered lines. A carriage return shows as
   ␍, and any other control character but a tab as �.
 - After the pager, the program waits for Enter, since a pager may print a short text and exit.
