@@ -58,6 +58,15 @@ test "a mistake in a manifest is reported before the screen opens" {
   expect Log.lines.any(line => line.contains("v2") and line.contains("line 2: expected a path"))
 }
 
+test "a manifest that has lost its last layer is refused before the screen opens" {
+  run_as_written()
+  io.save("v2", "layer base\n{file_line("/a", "")}\n")
+  Stdin.after(1s, "\x1b")
+  expect main() == 1 and Stdout.out.is_empty()
+  message = `layerdiff: "v2", line 3: expected an end line, so the manifest may be cut short`
+  expect Log.lines == [message]
+}
+
 test "a missing manifest is reported" {
   run_as_written()
   io.remove("v1")
