@@ -25,6 +25,11 @@ pub fn parse(source: [u8]) -> List<Layer> {
     source.utf8() is some(text) and meaning.describes(text.lines(), text.lines().size, result)
   }
 
+  // The manifest is all there.
+  claim if succeeds {
+    source.utf8() is some(text) and meaning.is_closed(text.lines())
+  }
+
   if source.utf8() is some(text) { return parse_lines(text.lines()) }
   index = source.split('\n').list().find_where(line => line.utf8() is none)
     else panic("text is UTF-8 if each of its lines is")

@@ -88,6 +88,17 @@ test "a manifest is refused at the first line that contradicts its layer" (steps
   }
 }
 
+test "a manifest that's cut off anywhere before the last letter of end is refused" (
+  steps: List<Step>,
+) {
+  // The first lines have that word too, and a letter that a cut can fall inside.
+  lines =
+    "# the end\nlayer end\ndelete /é/end\n{write(without_mistakes(steps.first_items(6)))}\nend"
+  source = each("", "\u{feff}") + lines.replace("\n", each("\n", "\r\n"))
+  for size in 0..source.size { expect parse(source.bytes[..size]) fails InvalidLine { .. } }
+  expect parse(source) succeeds
+}
+
 test "a mistake is reported with its line" {
   expect parse("\ndelete /a") fails InvalidLine { number: 2, problem: :no_layer }
   expect parse(concat(["layer a\n\n", [0xff]])) fails InvalidLine { number: 3, problem: :not_utf8 }

@@ -66,6 +66,17 @@ pub spec fn describes(lines: [Str], count: Int, layers: [Layer]) -> Bool {
   }
 }
 
+// Whether there's an end line, and it's the last that says anything.
+pub spec fn is_closed(lines: [Str]) -> Bool {
+  any end, line in lines {
+    line == "end" and every later in end + 1..lines.size { says_nothing(lines[later]) }
+  }
+}
+
+pub spec fn says_nothing(line: Str) -> Bool {
+  line.is_blank() or line.trim_start().starts_with("#")
+}
+
 // Whether the top layer has gained what the line states, and no layer has changed in any other way.
 pub spec fn adds(line: [u8], before: [Layer], after: [Layer]) -> Bool {
   after.size > 0
