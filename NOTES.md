@@ -8,9 +8,6 @@
   directory at /a, hides a lower file at /a.
 - **Does a deletion marker hide its own layer's files?** No. Like an opaque directory, it acts
   only on the layers below, wherever it's written in its layer.
-- **Should a manifest have to end with a closing line?** It has none, so one that was cut short, or
-  is empty, is usually accepted. Files that its lost lines add are then never listed. A required
-  `end` line would catch that, but every manifest would have to be written again.
 - **Should changed permissions, owners and links be listed?** The spec compares only sizes and
   checksums, so a file that has only become setuid isn't listed. The format would need more fields.
 - **Should a manifest be able to name any file?** A name that isn't UTF-8 or has a line break can't
@@ -35,11 +32,15 @@
 4. A path whose size and checksum match in both images is never listed.
 5. The text that I read in the pager is the text that the manifest describes.
 6. Nothing in an image can send commands to my terminal.
+7. A manifest that's cut off anywhere before the last letter of its `end` line is refused.
 
 ## Other rules
 - A manifest is refused at its first mistake, with the line's number and exit code 1. Listing a
   file twice in one layer, or as both a file and a directory, is a mistake. A marker that matches
-  nothing isn't, and nor is a manifest with no layers.
+  nothing isn't.
+- A missing `end` line is reported one past the last line, or at line 1 of an empty file. The line
+  needs no line ending, and can't be indented or have a space after it. Alone, it describes an
+  image with no layers.
 - Only files are listed. A deleted directory shows as each file that it held.
 - Spaces at the end of a line are part of its path.
 - A manifest may be a pipe, as in `<(command)`, but not standard input, which is for the keys.

@@ -26,6 +26,7 @@ A manifest is UTF-8 text that lists layers, lowest first. Blank lines, and lines
 | `file SIZE CHECKSUM PATH` | A file, with its size in bytes and its SHA-256 in hex. |
 | `delete PATH` | Removes a path, and all that's beneath it, from the lower layers. |
 | `opaque PATH` | Hides all that the lower layers have in a directory, which may be `/`. |
+| `end` | Closes the manifest, which is refused without it, since it may be cut short. Only blank lines and comments may follow. |
 
 A path starts with `/`, has no empty, `.` or `..` part, and runs to the end of its line, so it can
 have spaces.

@@ -13,3 +13,5 @@ layer COPY shop /srv/shop
 file 25 ed8a05129bc621dc53313812f7ee70922db5aed2fc8187b3c7b11ef5382a0446 /srv/shop/config.toml
 file 8 19816dff879ea505539d06cea783d3f614c141d7e06d72de397ed8c2dbee00ff /srv/shop/server
 file 11 2ea5fa5917ad9f4ae1f4d175f105fcb0c0e4d5955b157d423a5c87458d325c7a /srv/shop/terms of sale.txt
+
+end

@@ -8,3 +8,5 @@ layer COPY shop /srv/shop
 file 26 e305be62e240280518fb79f64bf658586d4da7ec302712768e27e4dac6799ac1 /srv/shop/config.toml
 file 8 1d9e4d94fd19b5bfbcacb70aa6b1f372b96c61171c540ea664e7923caf2bfd2c /srv/shop/server
 file 11 2ea5fa5917ad9f4ae1f4d175f105fcb0c0e4d5955b157d423a5c87458d325c7a /srv/shop/terms of sale.txt
+
+end

@@ -5,12 +5,12 @@ import sha256
 import sockets { FakeSignals }
 import system { FakeDisk, FakeEnv, FakeLog, FakeStdin, FakeStdout }
 import unix { FakeProcess, FakeTerminal }
-import ./samples { file_line, new_manifest, old_manifest }
+import ./samples { closed, file_line, new_lines, old_lines }
 
 fn disk_with_images() -> FakeDisk {
   var disk = FakeDisk.new()
-  disk.files["v1"] = old_manifest().into_bytes()
-  disk.files["v2"] = new_manifest().into_bytes()
+  disk.files["v1"] = closed(old_lines()).into_bytes()
+  disk.files["v2"] = closed(new_lines()).into_bytes()
   disk
 }
 
@@ -65,6 +65,22 @@ test "a manifest that has lost its last layer is refused before the screen opens
   expect main() == 1 and Stdout.out.is_empty()
   message = `layerdiff: "v2", line 3: expected an end line, so the manifest may be cut short`
   expect Log.lines == [message]
+}
+
+test "an empty manifest is refused at line 1, as the old or the new" {
+  run_as_written()
+  (name, path): (Str, Path) = each(("v1", "v1"), ("v2", "v2"))
+  io.save(path, "")
+  expect main() == 1 and Stdout.out.is_empty()
+  message = "layerdiff: \"{name}\", line 1: expected an end line, so the manifest may be cut short"
+  expect Log.lines == [message]
+}
+
+test "a line after the end line is reported" {
+  run_as_written()
+  io.save("v2", "layer x\nend\nlayer y\nend\n")
+  expect main() == 1 and Stdout.out.is_empty()
+  expect Log.lines == [`layerdiff: "v2", line 3: expected nothing after the end line`]
 }
 
 test "a missing manifest is reported" {
@@ -131,7 +147,7 @@ test "no pager starts if either version isn't text" {
   (side, manifest_path): (Str, Path) = each(("old", "v1"), ("new", "v2"))
   store_blobs()
   io.save("blobs/{codec.hex(sha256.sha256("ELF\0"))}", "ELF\0")
-  io.save(manifest_path, "layer base\n{file_line("/etc/motd", "ELF\0")}")
+  io.save(manifest_path, "layer base\n{file_line("/etc/motd", "ELF\0")}\nend\n")
   ask_for_pager()
   expect Stdout.out.contains("Can't show the {side} version: it isn't text")
   expect Exec.calls.is_empty()
@@ -146,7 +162,7 @@ test "it needs two manifests" {
 fn save_image(manifest_path: Path, layer_name: Str, path: Str, text: Str) {
   io.make_folders("blobs")
   io.save("blobs/{codec.hex(sha256.sha256(text))}", text)
-  io.save(manifest_path, "layer {layer_name}\n{file_line(path, text)}\n")
+  io.save(manifest_path, "layer {layer_name}\n{file_line(path, text)}\nend\n")
 }
 
 test "the pager's input is all of the old text and then all of the new" {

@@ -14,6 +14,8 @@ pub table Problem    | message: LogLine {
   bad_path           | "expected a path such as /etc/hosts, with no empty, . or .. part"
   repeated_file      | "this layer already has that file"
   file_and_directory | "this layer has the same path as both a file and a directory"
+  no_end             | "expected an end line, so the manifest may be cut short"
+  after_end          | "expected nothing after the end line"
 }
 
 pub data InvalidLine { number: Int, problem: Problem }
@@ -34,15 +36,20 @@ pub fn parse(source: [u8]) -> List<Layer> {
   index = source.split('\n').list().find_where(line => line.utf8() is none)
     else panic("text is UTF-8 if each of its lines is")
 
-  // A mistake on an earlier line comes first.
-  _ = parse_lines(source.utf8_lossy().lines()[..index])
+  // A mistake on an earlier line comes first, and so does this line's being after the end.
+  _ = parse_lines(source.utf8_lossy().lines()[..=index]) catch invalid {
+    if invalid.number <= index or invalid.problem is :after_end { fail invalid }
+  }
+
   fail InvalidLine { number: index + 1, problem: :not_utf8 }
 }
 
 fn parse_lines(lines: [Str]) -> List<Layer> {
-  claim if succeeds { meaning.describes(lines, lines.size, result) }
+  claim if succeeds {
+    meaning.describes(lines, lines.size, result) and meaning.is_closed(lines)
+  }
 
-  var stack = List<Layer>(), directories = Set<Str>()
+  var stack = List<Layer>(), directories = Set<Str>(), has_ended = false
   for index, line in lines {
     // The claim above holds of the lines that have been read so far.
     invariant meaning.describes(lines, index, stack)
@@ -52,12 +59,22 @@ fn parse_lines(lines: [Str]) -> List<Layer> {
       continue
     }
 
+    if has_ended { fail InvalidLine { number: index + 1, problem: :after_end } }
+    if line == "end" {
+      has_ended = true
+      continue
+    }
+
     spec before = stack
     add_line(edit stack, edit directories, line) catch problem {
       fail InvalidLine { number: index + 1, problem }
     }
 
     proof meaning.adding_a_line(lines, index, before, stack)
+  }
+
+  if not has_ended {
+    fail InvalidLine { number: lines.size + 1, problem: :no_end }
   }
 
   stack

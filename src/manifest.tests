@@ -1,9 +1,9 @@
-import ./samples { Step, build, content, without_mistakes, write }
+import ./samples { Step, build, closed, content, without_mistakes, write }
 
 const sum = "ab".repeat(32)
 
 fn problem_in(lines: Str) -> Problem? {
-  _ = parse("layer base\n{lines}") catch invalid { return invalid.problem }
+  _ = parse(closed("layer base\n{lines}")) catch invalid { return invalid.problem }
   none
 }
 
@@ -18,6 +18,7 @@ test "layers, files and markers are read in order" {
       opaque /
       opaque /var/cache
       file   0\t{sum.upper_ascii()}  /tmp
+    end
     """
   expected: List<Layer> = [
     Layer { name: "FROM scratch", files: Map.of_pairs([("/etc/my notes #1", content(12, 0xab))]) },
@@ -32,10 +33,10 @@ test "layers, files and markers are read in order" {
   expect parse("\u{feff}" + source.replace("\n", "\r\n")) == expected
 }
 
-expect parse("").is_empty()
+expect parse("end").is_empty()
 
 test "every marker of a layer counts" {
-  layers = parse("layer a\ndelete /a\nopaque /b\ndelete /c\nopaque /d\nlayer b\ndelete /e")
+  layers = parse("layer a\ndelete /a\nopaque /b\ndelete /c\nopaque /d\nlayer b\ndelete /e\nend")
   expect layers.map(layer => layer.deletions.keys()) == [["/a", "/c"], ["/e"]]
   expect layers.map(layer => layer.opaque_directories.keys()) == [["/b", "/d"], []]
 }
@@ -50,6 +51,7 @@ fn expect_path_is_kept(name: Str) {
     "layer b",
     "delete {path}",
     "opaque {path}",
+    "end",
   ]
   layers = parse(lines.join(ending) + ending)
   expect layers[0].files.keys() == [path]
@@ -71,13 +73,13 @@ test "any name is read as it's written" (text: Text) {
 
 test "a manifest with no mistake is read as the layers that it describes" (steps: List<Step>) {
   valid = without_mistakes(steps)
-  expect parse(write(valid)) == build(valid)
+  expect parse(closed(write(valid))) == build(valid)
 }
 
 test "a manifest is refused at the first line that contradicts its layer" (steps: List<Step>) {
   for index in 0..steps.size {
     if without_mistakes(steps[..=index]).size <= index {
-      _ = parse(write(steps)) catch invalid {
+      _ = parse(closed(write(steps))) catch invalid {
         expect invalid.number == index + 2
         expect invalid.problem is :repeated_file | :file_and_directory
         return
@@ -99,6 +101,41 @@ test "a manifest that's cut off anywhere before the last letter of end is refuse
   expect parse(source) succeeds
 }
 
+test "a missing end line is reported one past the last line" {
+  (source, number) = each(("", 1), ("\n", 2), ("layer x", 2), ("layer x\r\n\r\n# end\r\n", 4))
+  expect parse(source) fails InvalidLine { number, problem: :no_end }
+}
+
+const old_example: [u8] = embed "../example/old.manifest"
+const new_example: [u8] = embed "../example/new.manifest"
+
+test "the examples open, but not one that stops in the middle of a path" {
+  expect parse(old_example).size == 2 and parse(new_example).size == 3
+  cut = concat([new_example.cut_bytes("delete /etc").0, "delete /etc"])
+  expect parse(cut) fails InvalidLine { number: 9, problem: :no_end }
+}
+
+test "a missing end line doesn't hide an earlier mistake" {
+  expect parse("layer x\nfile 1 ab /a") fails InvalidLine { number: 2, problem: :bad_checksum }
+}
+
+test "the end line is exactly end" {
+  line = each("end now", "end ", " end", "End", "ends", "en")
+  expect parse("layer x\n{line}\n") fails InvalidLine { number: 2, problem: :unknown_word }
+}
+
+test "only blank lines and comments may follow the end line" {
+  start = "layer x\nend\n\n \t\n  # layer y\n"
+  expect parse(start) == [Layer { name: "x" }]
+  expect parse(start + each("end", "layer y\nend", "delete /a", "remove")) fails InvalidLine {
+    number: 6,
+    problem: :after_end,
+  }
+
+  expect parse(concat([start, [0xff]])) fails InvalidLine { number: 6, problem: :after_end }
+  expect parse(concat([start, "#", [0xff]])) fails InvalidLine { number: 6, problem: :not_utf8 }
+}
+
 test "a mistake is reported with its line" {
   expect parse("\ndelete /a") fails InvalidLine { number: 2, problem: :no_layer }
   expect parse(concat(["layer a\n\n", [0xff]])) fails InvalidLine { number: 3, problem: :not_utf8 }
@@ -115,6 +152,7 @@ table Line     | text: Str {
   layer        | "layer a"
   file         | "file 1 {sum} /a"
   directory    | "opaque /a"
+  end          | "end"
   no_name      | "layer"
   unknown_word | "remove /a"
   incomplete   | "file 1"
@@ -138,17 +176,20 @@ fn mistake_in(lines: [Line]) -> InvalidLine? {
 
 test "the mistake that's reported is the first, whatever follows it" (lines: List<Line>) {
   for count in 1..=lines.size {
-    if mistake_in(lines[..count]) is some(first) {
+    if mistake_in(lines[..count]) is some(first) and first.problem is not :no_end {
       expect first.number == count and mistake_in(lines) == first
       return
     }
   }
+
+  cut_short = InvalidLine { number: lines.size + 1, problem: :no_end }
+  expect mistake_in(lines) == if lines.has(:end) { none } else { cut_short }
 }
 
 test "any bytes are read or refused, without a panic" (bytes: List<u8>) {
   source = concat([each("", "\u{feff}", "\u{feff}\n", "layer a\r\n\n"), bytes])
   _ = parse(source) catch invalid {
-    expect 1 <= invalid.number <= source.split('\n').count()
+    expect 1 <= invalid.number <= source.split('\n').count() + Int(invalid.problem is :no_end)
     return
   }
 }

@@ -70,8 +70,10 @@ pub fn unpack(layers: [Layer]) -> Files {
   disk
 }
 
-// Returns the manifest that parses to `build(steps)`. It has a first line, and then one for each
-// step.
+// Returns the manifest that has these lines, and then its end line.
+pub fn closed(lines: Str) -> Text { "{lines}\nend\n" }
+
+// Returns the lines that describe `build(steps)`: a first one, and then one for each step.
 pub fn write(steps: [Step]) -> Text {
   lines: List<Text> = steps.map(step => match step {
     :file(place, is_large, is_filled) => {
@@ -113,7 +115,7 @@ pub fn file_line(path: Str, text: Str) -> Text {
   "file {text.size} {codec.hex(sha256.sha256(text))} {path}"
 }
 
-pub fn old_manifest() -> Text {
+pub fn old_lines() -> Text {
   """
     layer base
     {file_line("/etc/motd", "Hello\n")}
@@ -123,9 +125,9 @@ pub fn old_manifest() -> Text {
 }
 
 // Against the old one, this alters /etc/motd, adds /opt/tool and removes /var/cache/index.
-pub fn new_manifest() -> Text {
+pub fn new_lines() -> Text {
   """
-    {old_manifest()}
+    {old_lines()}
     layer update
     opaque /var/cache
     {file_line("/etc/motd", "Welcome\n")}

@@ -1,7 +1,7 @@
 // A Session runs the view with no terminal.
 import ./manifest
 import ./samples {
-  Place, Step, build, file_line, new_manifest, old_manifest, unpack, without_mistakes, write,
+  Place, Step, build, closed, file_line, new_lines, old_lines, unpack, without_mistakes, write,
 }
 
 const down = "\x1b[B"
@@ -12,7 +12,11 @@ const escape = "\x1b"
 
 type Browser { app: App, session: ui.Session = ui.Session.new((100, 24)) }
 
-fn browser(before: Str = old_manifest(), after: Str = new_manifest()) -> Browser {
+fn browser(before: Str = old_lines(), after: Str = new_lines()) -> Browser {
+  browser_of_manifests(closed(before), closed(after))
+}
+
+fn browser_of_manifests(before: Str, after: Str) -> Browser {
   old_image = Image { name: "v1", layers: manifest.parse(before) }
   new_image = Image { name: "v2", layers: manifest.parse(after) }
   Browser { app: App.new(old_image, new_image) }
@@ -47,8 +51,21 @@ test "the arrows move the cursor, and Esc quits" {
 }
 
 test "it says so if nothing changed" {
-  var shown = browser(after: old_manifest())
+  var shown = browser(after: old_lines())
   expect shown.press("").text().contains("The two images have the same files.")
+}
+
+test "a file that only the last layer adds is listed" {
+  base = "layer base\n{file_line("/a", "")}"
+  var shown = browser(base, "{base}\nlayer extra\n{file_line("/usr/bin/extra", "")}")
+  expect rows(shown.press("")) == ["added /usr/bin/extra"]
+}
+
+test "an end line alone is an image with no layers" {
+  var shown =
+    browser_of_manifests("end", "layer x\r\n{file_line("/a", "")}\r\nend\r\n\r\n# done\r\n")
+  frame = shown.press("")
+  expect frame.text().contains("Old: v1 (0 layers)") and rows(frame) == ["added /a"]
 }
 
 // Returns a browser in which these paths have been added.

@@ -23,8 +23,8 @@ fn manifest(size: Int) -> Text {
 }
 
 fn main() {
-  io.save("v1", manifest(1), durable: false)
-  io.save("v2", manifest(2) + "layer tidy\nopaque /usr/lib/app/package99\n", durable: false)
+  io.save("v1", manifest(1) + "end\n", durable: false)
+  io.save("v2", manifest(2) + "layer tidy\nopaque /usr/lib/app/package99\nend\n", durable: false)
 
   var running = driver.start("cat")
   running.press("", "500,000 changed paths")

@@ -8,7 +8,7 @@ fn save_image(manifest: Path, motd: Str) {
   checksum = codec.hex(sha256.sha256(motd))
   io.make_folders("blobs")
   io.save("blobs/{checksum}", motd)
-  io.save(manifest, "layer base\nfile {motd.size} {checksum} /etc/motd\n")
+  io.save(manifest, "layer base\nfile {motd.size} {checksum} /etc/motd\nend\n")
 }
 
 fn open_motd(pager: Setting) -> Running {
