@@ -96,10 +96,10 @@ fn store_blobs(stored: Str = "Welcome\n") {
   io.save("blobs/{codec.hex(sha256.sha256("Welcome\n"))}", stored)
 }
 
-// Opens /etc/motd, asks for the pager, types each of `keys` and then presses Ctrl-C.
-fn ask_for_pager(keys: [Str] = []) {
+// Opens the best match, asks for the pager, types each of `keys` and then presses Ctrl-C.
+fn ask_for_pager(keys: [Str] = [], search: Str = "motd") {
   run_as_written()
-  Stdin.after(1s, "motd\r\r")
+  Stdin.after(1s, "{search}\r\r")
   for index, key in keys { Stdin.after(1s * (index + 2), key) }
   Stdin.after(10s, "\x03")
   expect main() == 130 and Terminal.mode is :normal
@@ -183,6 +183,25 @@ test "the pager's headings show a path's unseen characters" {
   save_image("v2", "second", "/motd\u{200b}", "Welcome")
   ask_for_pager(["\n"])
   expect Stdout.out.contains("=== {each("old", "new")} /motd<U+200B>, from layer 1")
+}
+
+test "two texts that differ only in what's hard to see look different in the pager" {
+  Exec.register("sh", Script { steps: [:read_to_end] })
+  save_image("v1", "RUN a<b\x07", "/m\u{200b}", "a\x01\nb\r\nadmin\n")
+  save_image("v2", "second", "/m\u{200b}", "a\x1b\nb␍\nad\u{200b}min\n")
+  ask_for_pager(["\n"], search: "m")
+  expect Exec.stdin_of(0) == """
+    === old /m<U+200B>, from layer 1 of 1: RUN a<b<U+0007> ===
+         1  a<U+0001>
+         2  b␍
+         3  admin
+
+    === new /m<U+200B>, from layer 1 of 1: second ===
+         1  a<U+001B>
+         2  b<U+240D>
+         3  ad<U+200B>min
+
+    """
 }
 
 test "a pager that fails is reported, and the program carries on" {
