@@ -1,3 +1,5 @@
+import ./reader { read_codes, to_the_eye }
+
 expect section("Old", "a\n\n\tb\n") == "=== Old ===\n     1  a\n     2  \n     3  \tb\n"
 expect section("Old", "") == "=== Old ===\n(empty)\n"
 expect section("Old", " a \n\t\n") == "=== Old ===\n     1   a \n     2  \t\n"
@@ -14,28 +16,56 @@ test "nothing in a file or a heading can send commands to the terminal" (
   }
 }
 
-// Pieces of text that a careless layout would drop, or mistake for its own.
-table Piece       | text: Str {
-  letter          | "é"
-  space           | " "
-  tab             | "\t"
-  newline         | "\n"
-  carriage_return | "\r"
-  byte_order_mark | "\u{feff}"
-  heading         | "=== New ==="
-  note            | "(no newline at the end)"
+// Pieces of text that a careless layout would drop, show alike, or mistake for its own.
+table Piece        | text: Str {
+  letter           | "é"
+  space            | " "
+  tab              | "\t"
+  newline          | "\n"
+  carriage_return  | "\r"
+  return_symbol    | "␍"
+  control          | "\x01"
+  escape           | "\x1b"
+  replacement      | "�"
+  no_break_space   | "\u{a0}"
+  braille_blank    | "\u{2800}"
+  zero_width_space | "\u{200b}"
+  byte_order_mark  | "\u{feff}"
+  tag              | "\u{e0041}"
+  bracket          | "<"
+  capital_u        | "U"
+  rest_of_code     | "U+0001>"
+  code             | "<U+200B>"
+  heading          | "=== New ==="
+  note             | "(no newline at the end)"
+}
+
+// Returns the text that a person would work out from this page.
+fn read_back(page: Str) -> Text {
+  var text = ""
+  for line in to_the_eye(page).trim_suffix("\n").split('\n').list()[1..] {
+    match line {
+      "(empty)" => {}
+      "(no newline at the end)" => _ = text.pop()
+      else => text.add(read_codes(line[8..].replace("␍", "\r")) + "\n")
+    }
+  }
+
+  text
 }
 
 test "a text can be read back from its page" (pieces: List<Piece>) {
   text = pieces.map(piece => piece.text).join("")
-  var read_back = ""
-  for line in section("Old", text).trim_suffix("\n").split('\n').list()[1..] {
-    match line {
-      "(empty)" => {}
-      "(no newline at the end)" => _ = read_back.pop()
-      else => read_back.add(line[8..].replace("␍", "\r") + "\n")
-    }
-  }
+  expect read_back(section("Old", text)) == text
+}
 
-  expect read_back == text
+test "every character can be read back from its page" {
+  for block in 0..0x1100 {
+    var text = ""
+    for code in block * 256..(block + 1) * 256 {
+      if Char.of(u32(code)) is some(char) { text.push_char(char) }
+    }
+
+    expect read_back(section("Old", text)) == text
+  }
 }

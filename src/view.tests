@@ -1,5 +1,6 @@
 // A Session runs the view with no terminal.
 import ./manifest
+import ./reader { read_codes, to_the_eye }
 import ./samples {
   Place, Step, build, closed, file_line, new_lines, old_lines, unpack, without_mistakes, write,
 }
@@ -285,21 +286,16 @@ test "whatever a layer or a file is called, no control character is drawn" (text
   }
 }
 
-// Returns what a person can make out in this text, given that these characters leave no mark.
-fn to_the_eye(text: Str) -> Text {
-  var seen = text.replace("\u{a0}", " ").replace("\u{3164}", " ").replace("\u{2800}", " ")
-  for unseen in ["\u{ad}", "\u{200b}", "\u{fe0f}", "\u{feff}", "\u{e0041}"] {
-    seen = seen.replace(unseen, "")
-  }
+// On the screen, a space at the end leaves no mark either.
+fn on_screen(drawn: Str) -> Text { to_the_eye(drawn).trim_end() }
 
-  seen.trim_end()
-}
+fn read_path(drawn: Str) -> Text { read_codes(on_screen(drawn)) }
 
 test "a path with a blank or unseen character doesn't pass for the path without it" {
   disguised = each("/bin/ls ", "/bin/ls\u{a0}", "/bin/l\u{200b}s", "/bin/ls\u{feff}")
   var plain = browser_adding(["/bin/ls"]), shown = browser_adding([disguised])
-  expect to_the_eye(rows(shown.press(""))[0]) != to_the_eye(rows(plain.press(""))[0])
-  expect to_the_eye(details_text(shown.press("\r"))) != to_the_eye(details_text(plain.press("\r")))
+  expect on_screen(rows(shown.press(""))[0]) != on_screen(rows(plain.press(""))[0])
+  expect on_screen(details_text(shown.press("\r"))) != on_screen(details_text(plain.press("\r")))
 }
 
 // Pieces of a name that are hard to see or to tell apart, or that look like a character's code.
@@ -322,24 +318,6 @@ table Piece        | text: Str {
   replacement      | "�"
   bracket          | "<"
   code             | "<U+0020>"
-}
-
-// Returns the path that a person would read here, taking <U+0020> for that character.
-fn read_path(drawn: Str) -> Text {
-  var path = ""
-  for index, piece in to_the_eye(drawn).split_text("<U+").list() {
-    if index == 0 {
-      path.add(piece)
-      continue
-    }
-
-    (digits, some(rest)) = piece.cut('>') else panic("a code isn't closed")
-    code = digits.parse_digits(16) else panic("a code isn't hex")
-    path.push_char(Char.of(u32(code)) else panic("a code isn't a character"))
-    path.add(rest)
-  }
-
-  path
 }
 
 test "a person can read a path exactly, from its row or its details" (pieces: List<Piece>) {
