@@ -18,9 +18,7 @@
 - **Should look-alike letters in a path be marked?** They aren't, so a Cyrillic а passes for a Latin
   a, and the two ways to write é look the same. A space where a long path wraps can't be seen
   either. Showing all but ASCII as codes would make names in other languages unreadable.
-- **Should the pager show texts more exactly?** Most control characters show as the same �, and a
-  real ␍ looks like a carriage return, so two versions can look alike. A line that the pager wraps
-  can also imitate a heading. Codes, as in paths, and wrapping the lines here would prevent both.
+- **Should the program wrap the pager's lines?** A line that the pager wraps can imitate a heading.
 - **Should more files be readable in the pager?** An added or removed file isn't, nor is Latin-1
   text, nor a blob that's a link. The spec asks only for files whose two versions are both text.
 
@@ -33,6 +31,8 @@
 5. The text that I read in the pager is the text that the manifest describes.
 6. Nothing in an image can send commands to my terminal.
 7. A manifest that's cut off anywhere before the last letter of its `end` line is refused.
+8. I can work out a text's exact characters from what the pager is given, so two different texts
+   never give the same lines.
 
 ## Other rules
 - A manifest is refused at its first mistake, with the line's number and exit code 1. Listing a
@@ -54,7 +54,7 @@
 - A file is text if it's UTF-8 with no NUL byte. If either version isn't, or its blob is missing, is
   a link or doesn't match, the details say so and no pager starts. A blob of the right size that has
   a NUL is called "not text" before its checksum is compared.
-- The pager gets the old version and then the new, with numbered lines. A carriage return shows as
-  ␍, and any other control character but a tab as �.
+- The pager gets the old version and then the new, with numbered lines. Its headings write a path
+  as the list does, and a layer's name as they would a line of text.
 - After the pager, the program waits for Enter, since a pager may print a short text and exit.
 - Esc quits with exit code 0, and Ctrl-C with 130. While the pager runs, Ctrl-C goes to the pager.

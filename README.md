@@ -15,6 +15,8 @@ isn't listed, and one that a marker hides counts as removed.
 | Esc | Goes back, then clears the search, then quits. |
 
 A character in a path that you couldn't otherwise see shows as its code, as in `/bin/ls<U+0020>`.
+So does one in the pager, as in `ad<U+200B>min`, but there tabs and ordinary spaces stay as they are.
+A carriage return is ␍, a real ␍ is `<U+240D>`, and `<` is `<U+003C>` only before `U+`.
 
 ## Manifests
 A manifest is UTF-8 text that lists layers, lowest first. Blank lines, and lines that start with
@@ -44,7 +46,7 @@ of Stet's libraries, and say nothing of a run that panics or runs out of memory.
 | Flattening | A layer's file is never present if a higher layer has a deletion marker at or above it, or an opaque directory above it. A file that no higher layer hides is present, with its own size, checksum and layer, and nothing else is. A single layer flattens to exactly its own files. | Loading the two named files, as old and new. |
 | The list | With no search, it has one row for each changed path, in byte order, rightly called added, removed or altered, and none for a path whose size and checksum match. Opening the cursor's row gives the two images' versions of its path. | Handling keys, and drawing the rows and the details, including how a path is written and a layer's number and name. |
 | Searching | It's given every changed path and may return them all, and the rows always belong to the current search. | Which paths match, that each is listed once, their order and their highlights. |
-| The pager | What's handed over is the open path's old text and then its new one, each line numbered, whole and in order. Only control characters are changed, and none is left but tabs and newlines. | What the headings say, piping it to the pager, showing a valid text at all, and refusing a blob that's binary or a link. |
+| The pager | What's handed over is the open path's old text and then its new one, each line numbered, whole and in order. Characters are replaced just as described above, and no control character is left but tabs and newlines. | What the headings say, piping it to the pager, showing a valid text at all, and refusing a blob that's binary or a link. |
 
 **Checked on every call:** a text is read only if it has the manifest's size and checksum. The
 pager's proof rests on that check.

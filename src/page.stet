@@ -1,15 +1,25 @@
 // Lays out the text that the pager shows.
+import ./legible
+
+// Says which version of which file follows. `supplier` has a layer's name.
+pub fn heading(side: Str, path: Str, supplier: Str) -> Text {
+  claim legible.is_plain(result)
+
+  "{legible.line(side)} {legible.path(path)}, from {legible.line(supplier)}"
+}
 
 // Returns one version of a file under a heading. Its lines are numbered, so that none of them can
 // pass for a heading.
 pub fn section(heading: Str, text: Str) -> Text {
+  proved require legible.is_plain(heading)
+
   // The page has each of the text's lines, whole and in order.
   claim result.bytes == layout(heading, text)
 
   // Nothing in a file or a heading can send commands to the terminal.
   claim is_harmless(result)
 
-  var page = "=== {printable(heading)} ===\n"
+  var page = "=== {heading} ===\n"
   if text.is_empty() { return page + "(empty)\n" }
   var number = 0
   spec top = page.bytes
@@ -19,37 +29,11 @@ pub fn section(heading: Str, text: Str) -> Text {
     invariant page.bytes == top + numbered(lines, number)
 
     number += 1
-    page.add("{"{number}".pad_start(6)}  {printable(line)}\n")
+    page.add("{"{number}".pad_start(6)}  {legible.line(line)}\n")
   }
 
   if not text.ends_with("\n") { page.add("(no newline at the end)\n") }
   page
-}
-
-// Keeps tabs, and shows a carriage return, since a file's line endings may be all that changed.
-fn printable(line: Str) -> Text {
-  claim result.bytes == shown(line)
-
-  // Only a control character is ever changed.
-  claim if is_plain(line) { result == line }
-  claim is_harmless(result)
-
-  // Most lines are like this, and it's several times as fast.
-  if line.bytes.all(byte => byte is '\t' | ' '..='~') { return line }
-
-  var safe = ""
-  for char in line.chars {
-    invariant safe.bytes + shown(_rest) == shown(line)
-    invariant if is_plain(line) { is_plain(_rest) and safe.bytes + _rest.bytes == line.bytes }
-
-    safe.push_char(match char {
-      '\t' => char
-      '\r' => '␍'
-      else => if char.is_unsafe_to_print() { '�' } else { char }
-    })
-  }
-
-  safe
 }
 
 // Whether the only control characters are tabs and newlines.
@@ -57,14 +41,10 @@ pub spec fn is_harmless(text: Str) -> Bool {
   every char in text.chars { char is '\t' | '\n' or not char.is_unsafe_to_print() }
 }
 
-spec fn is_plain(line: Str) -> Bool {
-  every char in line.chars { char == '\t' or not char.is_unsafe_to_print() }
-}
-
-// What a page has to be. This repeats `section` and `printable` on purpose, and shares no code with
-// them, so that a slip in those can't change it too.
+// What a page has to be. This repeats `section` on purpose, and shares no code with it, so that a
+// slip in that can't change it too.
 pub spec fn layout(heading: [u8], text: [u8]) -> [u8] {
-  "=== ".bytes + shown(heading) + " ===\n".bytes + body(text)
+  "=== ".bytes + heading + " ===\n".bytes + body(text)
 }
 
 spec fn body(text: [u8]) -> [u8] {
@@ -78,15 +58,5 @@ spec fn body(text: [u8]) -> [u8] {
 spec fn numbered(lines: [[u8]], count: Int) -> [u8] {
   if not 0 < count <= lines.size { return [] }
   margin = signed_decimal(count).pad_start(6, ' ') + "  ".bytes
-  numbered(lines, count - 1) + margin + shown(lines[count - 1]) + ['\n']
-}
-
-spec fn shown(line: [u8]) -> [u8] {
-  text = line.utf8() else return []
-  text.chars.remaining().flat_map(char => "{stand_in(char)}".bytes)
-}
-
-spec fn stand_in(char: Char) -> Char {
-  if char == '\r' { return '␍' }
-  if char != '\t' and char.is_unsafe_to_print() { '�' } else { char }
+  numbered(lines, count - 1) + margin + legible.shown(lines[count - 1]) + ['\n']
 }

@@ -5,13 +5,21 @@ expect section("Old", "") == "=== Old ===\n(empty)\n"
 expect section("Old", " a \n\t\n") == "=== Old ===\n     1   a \n     2  \t\n"
 expect section("Old", "\n") == "=== Old ===\n     1  \n"
 expect section("Old", "a\r\nb") == "=== Old ===\n     1  a␍\n     2  b\n(no newline at the end)\n"
-expect section("\x1b[2J", "\x1b]0;x\x07\n") == "=== �[2J ===\n     1  �]0;x�\n"
+expect section("Old", "\x1b]0;x\x07\n") == "=== Old ===\n     1  <U+001B>]0;x<U+0007>\n"
+
+test "a heading has a path as the list does, and a layer's name as a text would" {
+  name = "\x1b[2J<b\t\r␍<U+ "
+  expect heading("old", name, name)
+    == "old <U+001B>[2J<U+003C>b<U+0009><U+000D>␍<U+003C>U+<U+0020>, from "
+      + "<U+001B>[2J<b\t␍<U+240D><U+003C>U+ "
+}
 
 test "nothing in a file or a heading can send commands to the terminal" (
-  heading: Text,
+  path: Text,
+  supplier: Text,
   text: Text,
 ) {
-  for char in section(heading, text).chars {
+  for char in section(heading("old", path, supplier), text).chars {
     expect char is '\n' | '\t' or not char.is_unsafe_to_print()
   }
 }

@@ -46,9 +46,9 @@ pub fn show_opened(edit app: App, blob_folder: Path, screen: terminal.Screen) {
 // Whether this is the page of a text that has this size and checksum.
 spec fn shows(section: Str, content: Content) -> Bool {
   any text: Text {
-    text.size == content.size
-      and sha256.sha256(text) == content.checksum
-      and any heading: Text { section.bytes == page.layout(heading, text) }
+    text.size == content.size and sha256.sha256(text) == content.checksum and any heading: Text {
+      legible.is_plain(heading) and section.bytes == page.layout(heading, text)
+    }
   }
 }
 
@@ -59,7 +59,7 @@ fn read_section(side: Str, image: Image, path: Str, version: Version, blob_folde
     fail NotShown { notice: "Can't show the {side} version: {reason}" }
   }
 
-  page.section("{side} {legible.path(path)}, from {image.supplier(version)}", text)
+  page.section(page.heading(side, path, image.supplier(version)), text)
 }
 
 fn run_pager(text: Str, screen: terminal.Screen) -> Reply {
