@@ -1,9 +1,10 @@
 // Lays out the text that the pager shows.
 import ./legible
+import ./legible_meaning { is_plain, shown }
 
 // Says which version of which file follows. `supplier` has a layer's name.
 pub fn heading(side: Str, path: Str, supplier: Str) -> Text {
-  claim legible.is_plain(result)
+  claim is_plain(result)
 
   "{legible.line(side)} {legible.path(path)}, from {legible.line(supplier)}"
 }
@@ -11,7 +12,7 @@ pub fn heading(side: Str, path: Str, supplier: Str) -> Text {
 // Returns one version of a file under a heading. Its lines are numbered, so that none of them can
 // pass for a heading.
 pub fn section(heading: Str, text: Str) -> Text {
-  proved require legible.is_plain(heading)
+  proved require is_plain(heading)
 
   // The page has each of the text's lines, whole and in order.
   claim result.bytes == layout(heading, text)
@@ -58,5 +59,5 @@ spec fn body(text: [u8]) -> [u8] {
 spec fn numbered(lines: [[u8]], count: Int) -> [u8] {
   if not 0 < count <= lines.size { return [] }
   margin = signed_decimal(count).pad_start(6, ' ') + "  ".bytes
-  numbered(lines, count - 1) + margin + legible.shown(lines[count - 1]) + ['\n']
+  numbered(lines, count - 1) + margin + shown(lines[count - 1]) + ['\n']
 }

@@ -8,7 +8,7 @@ import user
 import ./app { App, Image }
 import ./blobs
 import ./layers { Content, Version }
-import ./legible
+import ./legible_meaning { is_plain }
 import ./page
 
 // How long the wait for Enter has to end after Ctrl-C.
@@ -47,7 +47,7 @@ pub fn show_opened(edit app: App, blob_folder: Path, screen: terminal.Screen) {
 spec fn shows(section: Str, content: Content) -> Bool {
   any text: Text {
     text.size == content.size and sha256.sha256(text) == content.checksum and any heading: Text {
-      legible.is_plain(heading) and section.bytes == page.layout(heading, text)
+      is_plain(heading) and section.bytes == page.layout(heading, text)
     }
   }
 }
