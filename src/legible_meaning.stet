@@ -125,11 +125,6 @@ proof fn char_is_read(char: Char, rest: [u8]) {
 proof fn code_is_read(char: Char, rest: [u8]) {
   claim read_first("<U+".bytes + hex_digits(Int(char), 4) + ">".bytes + rest)
     == (Int(char), hex_digits(Int(char), 4).size + 4)
-
-  digits = hex_digits(Int(char), 4)
-  written = "<U+".bytes + digits + ">".bytes + rest
-  skip_to_is(written, 0, '>', digits.size + 3)
-  prove written[3..digits.size + 3] == digits
 }
 
 // No stand-in can turn a < that was kept into the start of a code.
@@ -144,9 +139,5 @@ proof fn first_byte_is_real(text: Str, byte: u8) {
   require byte is 'U' | '+'
   claim if shown(text).first() == byte {
     text.bytes.first() == byte and shown(text) == [byte] + shown(text.bytes[1..])
-  }
-
-  if text.chars.remaining().first() is some(char) {
-    prove text.bytes == "{char}".bytes + text.bytes[char.utf8_size()..]
   }
 }
