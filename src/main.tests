@@ -134,6 +134,15 @@ test "no pager starts if a blob has been tampered with" {
   expect Exec.calls.is_empty() and not Stdout.out.contains("Goodbye")
 }
 
+test "a text whose blob has been filled with zeros isn't passed over as binary" {
+  save_image("v1", "first", "/f", "a=1\n")
+  save_image("v2", "second", "/f", "a=2\n")
+  io.save("blobs/{codec.hex(sha256.sha256("a=2\n"))}", "\0\0\0\0")
+  ask_for_pager(search: "f")
+  expect not Stdout.out.contains("it isn't text") and Exec.calls.is_empty()
+  expect Stdout.out.contains("Can't show the new version: its blob doesn't match the manifest")
+}
+
 test "--blobs names the folder that the texts are read from" {
   Env.vars["PAGER"] = ""
   Env.arguments = ["v1", "v2", "--blobs", "contents"]
