@@ -49,3 +49,35 @@ test "a text that takes many reads comes back whole, and a NUL at its end is not
   binary = concat([text, [0]])
   expect read_text("blobs", store(binary, binary)) fails :not_text
 }
+
+// Bytes that keep a file text, and bytes that make it binary.
+table Piece     | bytes: [u8] {
+  letter        | "a"
+  wide_letter   | "本"
+  nul           | [0]
+  latin_1       | [0xe9]
+  half_a_letter | [0xe6, 0x9c]
+}
+
+fn bytes_of(pieces: [Piece]) -> List<u8> { pieces.map(piece => copy piece.bytes).join([]) }
+
+test "only a blob that matches is said to be text or not" (
+  pieces: List<Piece>,
+  damage: List<Piece>,
+  at: Size,
+) {
+  described = bytes_of(pieces)
+  var stored = copy described
+  for index, byte in bytes_of(damage) {
+    if stored.size > 0 { stored[(at + index) % stored.size] = byte }
+  }
+
+  content = store(described, stored)
+  if stored != described {
+    expect read_text("blobs", content) fails :mismatch
+  } else if pieces.all(piece => piece is :letter | :wide_letter) {
+    expect read_text("blobs", content).bytes == described
+  } else {
+    expect read_text("blobs", content) fails :not_text
+  }
+}
