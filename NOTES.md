@@ -52,8 +52,8 @@
 - Layers are numbered from 1, lowest first. The details cut a long name after four lines. On a short
   screen they scroll, but a notice and the keys stay in view.
 - A file is text if it's UTF-8 with no NUL byte. If either version isn't, or its blob is missing, is
-  a link or doesn't match, the details say so and no pager starts. A blob of the right size that has
-  a NUL is called "not text" before its checksum is compared.
+  a link or doesn't match, the details say so and no pager starts. A version is called "not text" only
+  if its blob has the manifest's size and checksum, and such a blob is never held in memory.
 - The pager gets the old version and then the new, with numbered lines. Its headings write a path
   as the list does, and a layer's name as they would a line of text.
 - After the pager, the program waits for Enter, since a pager may print a short text and exit.

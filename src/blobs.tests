@@ -81,3 +81,16 @@ test "only a blob that matches is said to be text or not" (
     expect read_text("blobs", content) fails :not_text
   }
 }
+
+test "a letter may lie across two reads, but not be cut off by the end of the file" {
+  text = "a".repeat(each(0..4)) + "😀".repeat(70_000)
+  expect read_text("blobs", store(text, text)) == text
+  cut = text.bytes[..text.size - 1]
+  expect read_text("blobs", store(cut, cut)) fails :not_text
+}
+
+test "a binary that takes many reads has to match to its last byte" {
+  binary = List.filled(280_000, u8(0))
+  expect read_text("blobs", store(binary, binary)) fails :not_text
+  expect read_text("blobs", store(binary, concat([binary[1..], [1]]))) fails :mismatch
+}

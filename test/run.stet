@@ -40,6 +40,17 @@ fn interrupt_at_each_step() {
   }
 }
 
+fn refuse_a_large_binary() {
+  size = 200_000_000
+  checksum = codec.hex(sha256.sha256("\0".repeat(size)))
+  io.open_to_write("blobs/{checksum}").resize(size)  // These zeros take up no room on the disk.
+  io.save("v2", "layer base\nfile {size} {checksum} /etc/motd\nend\n")
+
+  var running = open_motd("exit 3")
+  running.press("\r", "Can't show the new version: it isn't text")
+  leave(running)
+}
+
 fn main() {
   save_image("v1", "Hello\n")
   save_image("v2", "Welcome\n")
@@ -56,4 +67,5 @@ fn main() {
   leave(failed)
 
   interrupt_at_each_step()
+  refuse_a_large_binary()
 }
