@@ -1,26 +1,7 @@
 # Notes
 
 ## Open questions about the spec
-- **Where do the texts come from?** A manifest has only sizes and checksums. So contents are read
-  from a folder in which each file is named by its checksum, and checksums are SHA-256.
-- **What if a path is a file in one layer and a directory in another?** The higher layer wins, as
-  it does when an image is unpacked. A file at /a hides a lower /a/b. A file at /a/b, or an opaque
-  directory at /a, hides a lower file at /a.
-- **Does a deletion marker hide its own layer's files?** No. Like an opaque directory, it acts
-  only on the layers below, wherever it's written in its layer.
-- **Should changed permissions, owners and links be listed?** The spec compares only sizes and
-  checksums, so a file that has only become setuid isn't listed. The format would need more fields.
-- **Should a manifest be able to name any file?** A name that isn't UTF-8 or has a line break can't
-  be written, and a carriage return at the end of a name is read as the line's ending, so the file
-  is taken for another. Escapes would allow them all, but would change what a backslash means.
-- **Should a marker that matches nothing be reported?** It's accepted, since it's harmless in a real
-  image. But a mistyped one, such as `delete /a` with a space after it, silently deletes nothing.
-- **Should look-alike letters in a path be marked?** They aren't, so a Cyrillic а passes for a Latin
-  a, and the two ways to write é look the same. A space where a long path wraps can't be seen
-  either. Showing all but ASCII as codes would make names in other languages unreadable.
-- **Should the program wrap the pager's lines?** A line that the pager wraps can imitate a heading.
-- **Should more files be readable in the pager?** An added or removed file isn't, nor is Latin-1
-  text, nor a blob that's a link. The spec asks only for files whose two versions are both text.
+None.
 
 ## Rules that must always hold
 1. A path under a deletion marker or an opaque directory in a higher layer never shows as present.
@@ -37,10 +18,13 @@
 ## Other rules
 - A manifest is refused at its first mistake, with the line's number and exit code 1. Listing a
   file twice in one layer, or as both a file and a directory, is a mistake. A marker that matches
-  nothing isn't.
+  nothing isn't, so a mistyped one silently deletes nothing.
 - A missing `end` line is reported one past the last line, or at line 1 of an empty file. The line
   needs no line ending, and can't be indented or have a space after it. Alone, it describes an
   image with no layers.
+- A file and a directory replace each other, and the higher layer wins. A file at /a hides a lower
+  /a/b. A file at /a/b, or an opaque directory at /a, hides a lower file at /a.
+- A deletion marker spares its own layer's files, wherever it's written in that layer.
 - Only files are listed. A deleted directory shows as each file that it held.
 - Spaces at the end of a line are part of its path.
 - A manifest may be a pipe, as in `<(command)`, but not standard input, which is for the keys.
@@ -52,9 +36,9 @@
 - Layers are numbered from 1, lowest first. The details cut a long name after four lines. On a short
   screen they scroll, but a notice and the keys stay in view.
 - A file is text if it's UTF-8 with no NUL byte. If either version isn't, or its blob is missing, is
-  a link or doesn't match, the details say so and no pager starts. A version is called "not text" only
-  if its blob has the manifest's size and checksum, and such a blob is never held in memory.
+  a link or doesn't match, the details say so and no pager starts. A version is called "not text"
+  only if its blob has the manifest's size and checksum. A binary blob is never held in memory.
 - The pager gets the old version and then the new, with numbered lines. Its headings write a path
-  as the list does, and a layer's name as they would a line of text.
+  as the list does, and a layer's name as a line of text is written.
 - After the pager, the program waits for Enter, since a pager may print a short text and exit.
 - Esc quits with exit code 0, and Ctrl-C with 130. While the pager runs, Ctrl-C goes to the pager.

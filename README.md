@@ -15,8 +15,8 @@ isn't listed, and one that a marker hides counts as removed.
 | Esc | Goes back, then clears the search, then quits. |
 
 A character in a path that you couldn't otherwise see shows as its code, as in `/bin/ls<U+0020>`.
-So does one in the pager, as in `ad<U+200B>min`, but there tabs and ordinary spaces stay as they are.
-A carriage return is ␍, a real ␍ is `<U+240D>`, and `<` is `<U+003C>` only before `U+`.
+So does one in a text in the pager, as in `ad<U+200B>min`, but there tabs and ordinary spaces stay as
+they are, a carriage return is ␍, a real ␍ is `<U+240D>`, and `<` is `<U+003C>` only before `U+`.
 
 ## Manifests
 A manifest is UTF-8 text that lists layers, lowest first. Blank lines, and lines that start with
@@ -34,7 +34,17 @@ A path starts with `/`, has no empty, `.` or `..` part, and runs to the end of i
 have spaces.
 
 For the pager, put each file's contents in the `--blobs` folder (`./blobs` by default), named by its
-checksum in lower case. Only the files that you read need to be there.
+SHA-256 in lower case. Only the files that you read need to be there.
+
+## Limits
+- Permissions, owners and links aren't compared, so a file that has only become setuid isn't listed.
+- Some names can't be written in a manifest: one that isn't UTF-8, or has a line break. A carriage
+  return at the end of a name is read as the line's ending, so that file is taken for another.
+- Look-alike letters aren't marked, in a path or a text. A Cyrillic а passes for a Latin a, and the
+  two ways to write é look the same. A space where a long path wraps can't be seen either.
+- A line that the pager wraps can imitate a heading.
+- Only an altered UTF-8 file whose blobs aren't links can be read in the pager. An added or removed
+  file can't, and nor can Latin-1 text.
 
 ## How it's checked
 Run `stet prove --thorough`, and then `stet test --thorough --scripts`. The proofs rely on the claims
@@ -42,11 +52,11 @@ of Stet's libraries, and say nothing of a run that panics or runs out of memory.
 
 | Part | Proved | Where the proof stops, and only tests go on |
 |-|-|-|
-| Reading a manifest | If it's accepted, each layer has the name, files and markers that its lines give, with each path exactly as it's written, and nothing else. | Which manifests are accepted or refused, and at which line. That includes refusing a second spelling of a path, and a line before the first layer. |
+| Reading a manifest | If it's accepted, it has an `end` line with only blank lines and comments after it, and each layer has the name, files and markers that its lines give, with each path exactly as it's written, and nothing else. | Which manifests are accepted or refused, and at which line. That includes refusing a manifest at every byte where it could be cut, a second spelling of a path, and a line before the first layer. |
 | Flattening | A layer's file is never present if a higher layer has a deletion marker at or above it, or an opaque directory above it. A file that no higher layer hides is present, with its own size, checksum and layer, and nothing else is. A single layer flattens to exactly its own files. | Loading the two named files, as old and new. |
 | The list | With no search, it has one row for each changed path, in byte order, rightly called added, removed or altered, and none for a path whose size and checksum match. Opening the cursor's row gives the two images' versions of its path. | Handling keys, and drawing the rows and the details, including how a path is written and a layer's number and name. |
 | Searching | It's given every changed path and may return them all, and the rows always belong to the current search. | Which paths match, that each is listed once, their order and their highlights. |
-| The pager | What's handed over is the open path's old text and then its new one, each line numbered, whole and in order. Characters are replaced just as described above, and no control character is left but tabs and newlines. | What the headings say, piping it to the pager, showing a valid text at all, and refusing a blob that's binary or a link. |
+| The pager | What's handed over is the open path's old text and then its new one, each line numbered, whole and in order. Characters are replaced as described above, going by Stet's Unicode tables for which are unseen. Two different lines are never written the same, and no control character is left but tabs and newlines. | Reading a whole text back from its page, what the headings say, piping it to the pager, showing a valid text at all, refusing a blob that's binary or a link, and telling a damaged blob from a binary one. |
 
 **Checked on every call:** a text is read only if it has the manifest's size and checksum. The
 pager's proof rests on that check.
@@ -56,3 +66,4 @@ error messages, and exit codes.
 
 One test generates pairs of manifests, and compares the screen with a plain model that unpacks them.
 One script browses two images of 500,000 files, which take a second or two and 400 MB to open.
+Another refuses a binary of 200 MB, which takes 3 MB of memory, as measured by hand.

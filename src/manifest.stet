@@ -27,7 +27,7 @@ pub fn parse(source: [u8]) -> List<Layer> {
     source.utf8() is some(text) and meaning.describes(text.lines(), text.lines().size, result)
   }
 
-  // The manifest is all there.
+  // It has an end line, and nothing but blank lines and comments after that.
   claim if succeeds {
     source.utf8() is some(text) and meaning.is_closed(text.lines())
   }
