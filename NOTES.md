@@ -13,7 +13,11 @@ None.
 6. Nothing in an image can send commands to my terminal.
 7. A manifest that's cut off anywhere before the last letter of its `end` line is refused.
 8. I can work out a text's exact characters from what the pager is given, so two different texts
-   never give the same lines.
+   never give the same lines. On the page of changes, that goes for each line that's shown.
+9. No changed line goes unmarked. From the old text and the page of changes I can work out the new
+   text exactly, and each line number is true.
+10. Every listed path is on the page of changes just once, with its changes or the reason that they
+    can't be shown.
 
 ## Other rules
 - A manifest is refused at its first mistake, with the line's number and exit code 1. Listing a
@@ -36,9 +40,23 @@ None.
 - Layers are numbered from 1, lowest first. The details cut a long name after four lines. On a short
   screen they scroll, but a notice and the keys stay in view.
 - A file is text if it's UTF-8 with no NUL byte. If either version isn't, or its blob is missing, is
-  a link or doesn't match, the details say so and no pager starts. A version is called "not text"
-  only if its blob has the manifest's size and checksum. A binary blob is never held in memory.
-- The pager gets the old version and then the new, with numbered lines. Its headings write a path
-  as the list does, and a layer's name as a line of text is written.
-- After the pager, the program waits for Enter, since a pager may print a short text and exit.
+  a link or doesn't match, the details say so and no pager starts. From the list, that notice takes
+  the place of the file's rows, and the page goes on. The old version is checked first. A version is
+  called "not text" only if its blob has the manifest's size and checksum. A binary blob is never
+  held in memory.
+- At Enter, the pager gets the old version and then the new, with numbered lines. Its headings write
+  a path as the list does, and a layer's name as a line of text is written.
+- At Ctrl-R in the list, the page has the paths in the list's order, on screen or not. With no rows,
+  nothing happens.
+- On that page, lines are compared exactly, with their spaces and endings. The fewest possible are
+  marked whenever 200 or fewer would do, and in each run of marked rows the `-` rows come first.
+- A row whose line has no newline is followed by `(no newline at the end)`. A line number of more
+  than six digits widens its row. Counts on the page have no commas, as in `50000 paths`.
+- Each path is sent to the pager as soon as it's ready, so memory depends on the largest file and not
+  on the page. Quitting the pager early stops the work, and isn't a failure. Two texts of 200,000
+  lines take a few seconds at most, alike or not.
+- After the pager, the program waits for Enter, since a pager may print a short text and exit. The
+  search, the cursor and the details are then as they were.
+- If the pager fails, the screen that started it says so. In the list, that notice stays until the
+  search changes, a path is opened or the pager runs again.
 - Esc quits with exit code 0, and Ctrl-C with 130. While the pager runs, Ctrl-C goes to the pager.
