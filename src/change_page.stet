@@ -1,0 +1,38 @@
+// Lays out the page of changes, which has the lines that differ in each file.
+import diff
+import ./legible
+
+// How many unchanged lines are shown on each side of a marked one.
+const context_lines = 3
+
+// Returns the rows that lead from one text to the other. A version that's absent counts as empty.
+pub fn rows(before: Str, after: Str) -> Text {
+  if before.is_empty() and after.is_empty() { return "(empty)\n" }
+  var page = ""
+  for row in diff.lines(before, after, context_lines) { page.add(row_text(row)) }
+  page
+}
+
+fn row_text(row: diff.Row) -> Text {
+  text = row.text.utf8() else panic("a text's lines are UTF-8 too")
+  match row.kind {
+    :same => line_row(" ", row.old_line, row.new_line, text)
+    :removed => line_row("-", row.old_line, none, text)
+    :added => line_row("+", none, row.new_line, text)
+    :collapsed => "({counted(text.trim_suffix("\n").count("\n") + 1, "unchanged line")})\n"
+  }
+}
+
+fn line_row(mark: Str, old_number: Int?, new_number: Int?, line: Str) -> Text {
+  written = legible.line(line.trim_suffix("\n"))
+  note = if line.ends_with("\n") { "" } else { "(no newline at the end)\n" }
+  "{mark}{column(old_number)} {column(new_number)}  {written}\n{note}"
+}
+
+fn column(number: Int?) -> Text {
+  digits = if number is some(known) { "{known}" } else { Text() }
+  digits.pad_start(6)
+}
+
+// Unlike `with_noun`, this writes no commas.
+fn counted(count: Int, noun: Str) -> Text { "{count} {noun}{if count == 1 { "" } else { "s" }}" }
