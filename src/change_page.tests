@@ -1,3 +1,6 @@
+import random
+import ./reader { read_codes, to_the_eye }
+
 // Returns a text that has each of these letters on a line of its own.
 fn lines_of(letters: Str) -> Text { letters.char_list().map(letter => "{letter}\n").join("") }
 
@@ -104,4 +107,146 @@ test "one changed line is found among 200,000" {
 test "two long texts with nothing in common have all their old lines first" {
   marks = rows(numbers(1, 200_000), numbers(200_001, 400_000)).lines().map(row => row[..1])
   expect marks.join("") == "-".repeat(200_000) + "+".repeat(200_000)
+}
+
+// What a person makes of a page, with the old text beside it. `marks` has one for each line of
+// either text: `-`, `+`, a space if it's shown as unchanged, or a dot if it's left out.
+type Reading { new_text: Text, marks: Text }
+
+// Fails the test if a line number isn't true, or the page doesn't fit the old text.
+fn read_back(old_text: Str, page: Str) -> Reading {
+  old_lines = old_text.split_inclusive('\n').list()
+  page_lines = to_the_eye(page).trim_suffix("\n").split('\n').list()
+  var new_lines = List<Text>(), marks = "", old_count = 0
+  for at, row in page_lines {
+    if row is "(empty)" | "(no newline at the end)" { continue }
+    if row.strip_prefix("(") is some(note) {
+      count = note.cut(' ').0.to_int() else panic("a note has no count")
+      expect count > 0 and note == "{count} unchanged line{if count > 1 { "s" } else { "" }})"
+      for line in old_lines[old_count..old_count + count] { new_lines.push(line) }
+      old_count += count
+      marks.add(".".repeat(count))
+      continue
+    }
+
+    ending = if page_lines.get(at + 1) == "(no newline at the end)" { "" } else { "\n" }
+    line = read_codes(row[16..].replace("␍", "\r")) + ending
+    (mark, old_number, new_number) = (row[..1], row[1..7].trim(), row[8..14].trim())
+    if mark != "+" {
+      expect old_lines[old_count] == line
+      old_count += 1
+    }
+
+    if mark != "-" { new_lines.push(line) }
+    expect old_number == if mark == "+" { Text() } else { "{old_count}" }
+    expect new_number == if mark == "-" { Text() } else { "{new_lines.size}" }
+    marks.add(mark)
+  }
+
+  expect old_count == old_lines.size
+  Reading { new_text: new_lines.join(""), marks }
+}
+
+// Checks all that's asked of two texts' rows but their length, and returns how many are marked.
+fn count_marked_and_check(before: Str, after: Str) -> Int {
+  Reading { new_text, marks } = read_back(before, rows(before, after))
+  expect new_text == after
+  expect not marks.contains("+-")
+  for at, mark in marks.bytes {
+    nearby = marks[max(at - 3, 0)..min(at + 4, marks.size)]
+    expect (mark != '.') == (nearby.has('-') or nearby.has('+'))
+  }
+
+  marks.count("-") + marks.count("+")
+}
+
+// The fewest lines that have to be marked, by the textbook's table of longest common subsequences.
+fn fewest_marks(before: Str, after: Str) -> Int {
+  (olds, news) = (before.split_inclusive('\n').list(), after.split_inclusive('\n').list())
+  var above = List.filled(news.size + 1, 0)
+  for old_line in olds {
+    var current: List<Int> = [0]
+    for at, new_line in news {
+      current.push(
+        if old_line == new_line { above[at] + 1 } else { max(above[at + 1], current[at]) }
+      )
+    }
+
+    above = current
+  }
+
+  olds.size + news.size - 2 * above[news.size]
+}
+
+// Pieces of text that a careless comparison or layout would show alike, or mistake for its own.
+table Piece        | text: Str {
+  line             | "a\n"
+  four_lines       | "a\nb\nc\nd\n"
+  letter           | "é"
+  space            | " "
+  tab              | "\t"
+  newline          | "\n"
+  carriage_return  | "\r"
+  return_symbol    | "␍"
+  escape           | "\x1b"
+  no_break_space   | "\u{a0}"
+  zero_width_space | "\u{200b}"
+  code             | "<U+200B>"
+  row              | "+            1  a"
+  count            | "(2 unchanged lines)"
+  note             | "(no newline at the end)"
+}
+
+type Edit = keep(Piece) | keep_lines | remove(Piece) | add(Piece)
+
+test "the new text can be worked out from the old one and the fewest marks" (edits: List<Edit>) {
+  var before = "", after = ""
+  for step in edits {
+    (old_part, new_part): (Str, Str) = match step {
+      :keep(piece) => (piece.text, piece.text)
+      :keep_lines => ("a\nb\na\n", "a\nb\na\n")
+      :remove(piece) => (piece.text, "")
+      :add(piece) => ("", piece.text)
+    }
+
+    before.add(old_part)
+    after.add(new_part)
+  }
+
+  expect count_marked_and_check(before, after) == fewest_marks(before, after)
+}
+
+// Returns `count` lines, which are drawn from so many kinds.
+fn random_lines(edit rng: random.Rng, count: Size, kinds: Int) -> List<Text> {
+  List.filled_by(count, _ => "{rng.below(kinds)}\n")
+}
+
+// Returns the lines with `count` of them moved, which takes at most twice as many marks.
+fn with_moves(edit rng: random.Rng, take lines: List<Text>, count: Size) -> List<Text> {
+  for _ in 0..count {
+    line = lines.remove(rng.below(lines.size))
+    lines.insert(rng.below(lines.size + 1), line)
+  }
+
+  lines
+}
+
+test "the fewest lines are marked when it takes up to 200, whether or not lines repeat" {
+  var rng = random.new(each(1, 2, 3))
+  lines = random_lines(edit rng, 800, each(2, 10, 400, 1_000_000))
+  (before, after) = (lines.join(""), with_moves(edit rng, lines, 100).join(""))
+  expect count_marked_and_check(before, after) == fewest_marks(before, after)
+}
+
+test "200 marks are enough in a long text too" {
+  var rng = random.new(1)
+  lines = random_lines(edit rng, 200_000, each(2, 1_000_000))
+  expect count_marked_and_check(lines.join(""), with_moves(edit rng, lines, 100).join("")) <= 200
+}
+
+test "texts that need thousands of marks can be read back too" {
+  var rng = random.new(1)
+  kinds = each(2, 50, 5000)
+  before = random_lines(edit rng, 5000, kinds).join("")
+  _ = count_marked_and_check(before, random_lines(edit rng, 5000, kinds).join(""))
 }
