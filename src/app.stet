@@ -10,6 +10,9 @@ pub fn Image.supplier(self, version: Version) -> Text {
   "layer {version.layer + 1} of {@layers.size}: {@layers[version.layer].name}"
 }
 
+// What the pager can show. The changes are those of the open path, or else of all that are listed.
+pub type Page = both_versions | changes
+
 // The state is copied for each key, so its large parts are Frozen.
 pub type App {
   pub readonly before: Frozen<Image>,
@@ -24,6 +27,8 @@ pub type App {
   pub selected: Size = 0,
   // The change whose details are showing.
   pub readonly opened: Change? = none,
+  // What the pager was last asked for.
+  pub requested: Page = :both_versions,
   // Why the open change couldn't be shown in the pager, or empty.
   pub notice: Text = "",
   // Whether Ctrl-C was pressed at the wait after the pager, where the view doesn't get the keys.

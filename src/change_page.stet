@@ -1,12 +1,34 @@
 // Lays out the page of changes, which has the lines that differ in each file.
 import diff
+import ./changes { Change }
 import ./legible
 
 // How many unchanged lines are shown on each side of a marked one.
 const context_lines = 3
 
+// Returns one path's part of the page, given its two texts.
+pub fn entry(change: Change, before: Str, after: Str) -> Text {
+  "{heading(change)}{rows(before, after)}\n"
+}
+
+// Returns the page's last line.
+pub fn total(shown: Size, not_shown: Size) -> Text {
+  "=== {counted(shown + not_shown, "path")}: {shown} shown, {not_shown} not shown ===\n"
+}
+
+fn heading(change: Change) -> Text {
+  path = legible.path(change.path)
+  match change.difference {
+    :added(now) => "=== added {path}, from new layer {now.layer + 1} ===\n"
+    :removed(was) => "=== removed {path}, from old layer {was.layer + 1} ===\n"
+    :altered(was, now) => {
+      "=== altered {path}, from old layer {was.layer + 1} and new layer {now.layer + 1} ===\n"
+    }
+  }
+}
+
 // Returns the rows that lead from one text to the other. A version that's absent counts as empty.
-pub fn rows(before: Str, after: Str) -> Text {
+fn rows(before: Str, after: Str) -> Text {
   if before.is_empty() and after.is_empty() { return "(empty)\n" }
   var page = ""
   for row in diff.lines(before, after, context_lines) { page.add(row_text(row)) }

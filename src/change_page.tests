@@ -1,5 +1,7 @@
 import random
+import ./layers { Version }
 import ./reader { read_codes, to_the_eye }
+import ./samples { content }
 
 // Returns a text that has each of these letters on a line of its own.
 fn lines_of(letters: Str) -> Text { letters.char_list().map(letter => "{letter}\n").join("") }
@@ -250,3 +252,19 @@ test "texts that need thousands of marks can be read back too" {
   before = random_lines(edit rng, 5000, kinds).join("")
   _ = count_marked_and_check(before, random_lines(edit rng, 5000, kinds).join(""))
 }
+
+test "a heading has the path as the list does, and numbers layers from 1" {
+  (was, now) =
+    (Version { layer: 0, content: content(1) }, Version { layer: 4, content: content(2) })
+  path = "/<\x1b\r\u{200b} "
+  written = "/<U+003C><U+001B><U+000D><U+200B><U+0020>"
+  expect heading(Change { path, difference: :added(now) })
+    == "=== added {written}, from new layer 5 ===\n"
+  expect heading(Change { path, difference: :removed(was) })
+    == "=== removed {written}, from old layer 1 ===\n"
+  expect heading(Change { path, difference: :altered(was, now) })
+    == "=== altered {written}, from old layer 1 and new layer 5 ===\n"
+}
+
+expect total(0, 1) == "=== 1 path: 0 shown, 1 not shown ===\n"
+expect total(49_000, 1000) == "=== 50000 paths: 49000 shown, 1000 not shown ===\n"

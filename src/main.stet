@@ -40,7 +40,7 @@ fn browse(edit app: App, blob_folder: Path) -> ui.Ending {
     ui.run_with_hand_over(
       edit app,
       (edit draft, edit provider) => with ui.View = edit provider { view.show(edit draft) },
-      on_hand_over: (edit current) => pager.show_opened(edit current, blob_folder, screen),
+      on_hand_over: (edit current) => pager.show_requested(edit current, blob_folder, screen),
     )
   })
 

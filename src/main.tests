@@ -244,3 +244,90 @@ test "a mistake in a manifest is reported without its control characters" {
   expect main() == 1 and Log.lines.any(line => line.contains("line 2: expected"))
   expect not Log.lines.any(line => line.contains(command))
 }
+
+const ctrl_r = "\x12"
+
+// Types each of `keys`, a second apart, and then presses Ctrl-C.
+fn browse_with(keys: [Str], pager_script: Script = Script { steps: [:read_to_end] }) {
+  run_as_written()
+  Exec.register("sh", pager_script)
+  for index, key in keys { Stdin.after(1s * (index + 1), key) }
+  Stdin.after(20s, "\x03")
+  expect main() == 130 and Terminal.mode is :normal
+}
+
+test "Ctrl-R shows the lines that changed, and Enter still shows them all" {
+  save_image("v1", "first", "/f", "a\nb\nc\nd\ne\nf\ng\nh\ni\nj\nk\nl\n")
+  save_image("v2", "second", "/f", "a\nb\nc\nd\ne\nF\ng\nh\ni\nj\nk\nl\n")
+  browse_with(["\r", ctrl_r, "\n", "\r", "\n"])
+  expect Exec.stdin_of(0) == """
+    === altered /f, from old layer 1 and new layer 1 ===
+    (2 unchanged lines)
+          3      3  c
+          4      4  d
+          5      5  e
+    -     6         f
+    +            6  F
+          7      7  g
+          8      8  h
+          9      9  i
+    (3 unchanged lines)
+
+    === 1 path: 1 shown, 0 not shown ===
+
+    """
+  expect Exec.stdin_of(1).lines().count(line => line.starts_with("    ")) == 24
+}
+
+// Saves the file's blob, and returns its line in a manifest.
+fn stored_file(path: Str, text: Str) -> Text {
+  io.make_folders("blobs")
+  io.save("blobs/{codec.hex(sha256.sha256(text))}", text)
+  file_line(path, text)
+}
+
+// The new image alters a binary, adds /etc/job and an empty /lock, and removes /etc/motd.
+fn save_rebuild() {
+  base = """
+    layer base
+    {stored_file("/bin/x", "ELF\0one")}
+    {stored_file("/etc/hosts", "localhost\n")}
+    {stored_file("/etc/motd", "hi\n")}
+    """
+  io.save("v1", closed(base))
+  io.save("v2", closed("""
+    {base}
+    layer update
+    delete /etc/motd
+    {stored_file("/bin/x", "ELF\0two")}
+    {stored_file("/etc/job", "run\n")}
+    {stored_file("/lock", "")}
+    """))
+}
+
+const job_entry = "=== added /etc/job, from new layer 2 ===\n+            1  run\n\n"
+const motd_entry = "=== removed /etc/motd, from old layer 1 ===\n-     1         hi\n\n"
+const lock_entry = "=== added /lock, from new layer 2 ===\n(empty)\n\n"
+
+fn tamper_with_job() {
+  io.save("blobs/{codec.hex(sha256.sha256("run\n"))}", "fun\n")
+}
+
+test "an added or a removed file can be read from its details" {
+  (row, entry): (Int, Str) = each((1, job_entry), (2, motd_entry), (3, lock_entry))
+  save_rebuild()
+  browse_with(["\x1b[B".repeat(row) + "\r", ctrl_r, "\n"])
+  expect Exec.calls.size == 1
+  expect Exec.stdin_of(0) == entry + "=== 1 path: 1 shown, 0 not shown ===\n"
+}
+
+test "Ctrl-R in the details starts no pager for a file that can't be read" {
+  (search, notice) = each(
+    ("bin", "Can't show the old version: it isn't text"),
+    ("job", "Can't show the new version: its blob doesn't match the manifest"),
+  )
+  save_rebuild()
+  tamper_with_job()
+  browse_with(["{search}\r", ctrl_r])
+  expect Stdout.out.contains(notice) and Exec.calls.is_empty()
+}

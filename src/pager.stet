@@ -1,4 +1,4 @@
-// Shows both versions of an altered file in the user's pager.
+// Shows a file's two versions, or the lines that changed, in the user's pager.
 import io
 import sha256
 import sockets
@@ -7,6 +7,8 @@ import terminal
 import user
 import ./app { App, Image }
 import ./blobs
+import ./change_page
+import ./changes { Change }
 import ./layers { Content, Version }
 import ./legible_meaning { is_plain }
 import ./page
@@ -17,11 +19,25 @@ const time_to_stop = 5s
 type NotShown { notice: Text }
 type Reply = go_back | interrupted
 
-// Shows the change that's open. If it can't, it leaves a notice in the app that says why.
-pub fn show_opened(edit app: App, blob_folder: Path, screen: terminal.Screen) {
+// Shows the page that the view asked for. If it can't, it leaves a notice in the app that says why.
+pub fn show_requested(edit app: App, blob_folder: Path, screen: terminal.Screen) {
+  app.notice = {
+    reply = match app.requested {
+      :both_versions => show_both_versions(app, blob_folder, screen)
+      :changes => show_opened_changes(app, blob_folder, screen)
+    }
+
+    app.is_interrupted = reply is :interrupted
+    Text()
+  } catch failure {
+    failure.notice
+  }
+}
+
+fn show_both_versions(app: App, blob_folder: Path, screen: terminal.Screen) -> Reply {
   // The pager is given the open path's old text and then its new one, and nothing else.
   claim before run_pager(text, _) {
-    (old app).opened?.difference is :altered(was, now) and any read_section returned first {
+    app.opened?.difference is :altered(was, now) and any read_section returned first {
       shows(first, was.content) and any read_section returned second {
         shows(second, now.content) and text.bytes == first.bytes + ['\n'] + second.bytes
       }
@@ -33,14 +49,9 @@ pub fn show_opened(edit app: App, blob_folder: Path, screen: terminal.Screen) {
 
   some(change) = app.opened else panic("the pager is offered only for an open change")
   :altered(before, after) = change.difference else panic("the pager needs two versions")
-  app.notice = {
-    old_section = read_section("old", app.before, change.path, before, blob_folder)
-    new_section = read_section("new", app.after, change.path, after, blob_folder)
-    app.is_interrupted = run_pager("{old_section}\n{new_section}", screen) is :interrupted
-    Text()
-  } catch failure {
-    failure.notice
-  }
+  old_section = read_section("old", app.before, change.path, before, blob_folder)
+  new_section = read_section("new", app.after, change.path, after, blob_folder)
+  run_pager("{old_section}\n{new_section}", screen)
 }
 
 // Whether this is the page of a text that has this size and checksum.
@@ -55,11 +66,25 @@ spec fn shows(section: Str, content: Content) -> Bool {
 fn read_section(side: Str, image: Image, path: Str, version: Version, blob_folder: Path) -> Text {
   claim if succeeds { shows(result, version.content) and page.is_harmless(result) }
 
-  text = blobs.read_text(blob_folder, version.content) catch reason {
+  text = read_version(side, version, blob_folder)
+  page.section(page.heading(side, path, image.supplier(version)), text)
+}
+
+fn show_opened_changes(app: App, blob_folder: Path, screen: terminal.Screen) -> Reply {
+  some(change) = app.opened else panic("the pager is offered only for an open change")
+  run_pager(read_entry(change, blob_folder) + change_page.total(1, 0), screen)
+}
+
+fn read_entry(change: Change, blob_folder: Path) -> Text {
+  before = if change.before() is some(was) { read_version("old", was, blob_folder) } else { Text() }
+  after = if change.after() is some(now) { read_version("new", now, blob_folder) } else { Text() }
+  change_page.entry(change, before, after)
+}
+
+fn read_version(side: Str, version: Version, blob_folder: Path) -> Text {
+  blobs.read_text(blob_folder, version.content) catch reason {
     fail NotShown { notice: "Can't show the {side} version: {reason}" }
   }
-
-  page.section(page.heading(side, path, image.supplier(version)), text)
 }
 
 fn run_pager(text: Str, screen: terminal.Screen) -> Reply {

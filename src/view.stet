@@ -4,7 +4,7 @@ import unicode
 import extra/fuzzy
 import extra/term_ui as ui
 import extra/tui { Color, Run, Style }
-import ./app { App, Image }
+import ./app { App, Image, Page }
 import ./changes { Change, Difference }
 import ./layers { Version }
 import ./legible
@@ -100,10 +100,19 @@ fn details(edit app: App, change: Change) {
 
     if not app.notice.is_empty() { ui.text(app.notice, style: ui.theme().error) }
     has_two_versions = change.difference is :altered(_, _)
-    if has_two_versions and ui.is_pressed(:enter, help: "read both versions") { ui.hand_over() }
+    if has_two_versions and ui.is_pressed(:enter, help: "read both versions") {
+      ask_for_pager(edit app, :both_versions)
+    }
+
+    if ui.is_pressed(:char('r'), mods: :ctrl, help: "changes") { ask_for_pager(edit app, :changes) }
     if ui.is_pressed(:escape, help: "back") { app.close() }
     ui.key_help()
   })
+}
+
+fn ask_for_pager(edit app: App, page: Page) {
+  app.requested = page
+  ui.hand_over()
 }
 
 fn version_details(side: Str, image: Image, version: Version?) {

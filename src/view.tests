@@ -10,6 +10,7 @@ const up = "\x1b[A"
 const page_down = "\x1b[6~"
 const page_up = "\x1b[5~"
 const escape = "\x1b"
+const ctrl_r = "\x12"
 
 type Browser { app: App, session: ui.Session = ui.Session.new((100, 24)) }
 
@@ -409,4 +410,12 @@ test "on a short screen, the arrows scroll the details to the new version" {
   shown.session.resize((80, 9))
   expect not shown.press("").text().contains("2 bytes")
   expect shown.press(down.repeat(9)).text().contains("2 bytes")
+}
+
+test "the details offer the changes of an altered, an added or a removed path" {
+  var shown = browser()
+  shown.session.resize((80, 24))
+  expect details_text(shown.press("{each("motd", "tool", "index")}\r")).contains("ctrl+r changes")
+  _ = shown.press(ctrl_r)
+  expect shown.session.take_hand_over() and shown.app.requested is :changes
 }
