@@ -10,8 +10,8 @@ pub fn Image.supplier(self, version: Version) -> Text {
   "layer {version.layer + 1} of {@layers.size}: {@layers[version.layer].name}"
 }
 
-// What the pager can show. The changes are those of the open path, or else of all that are listed.
-pub type Page = both_versions | changes
+// What the pager can show.
+pub type Page = both_versions | opened_changes | listed_changes
 
 // The state is copied for each key, so its large parts are Frozen.
 pub type App {
@@ -29,7 +29,7 @@ pub type App {
   pub readonly opened: Change? = none,
   // What the pager was last asked for.
   pub requested: Page = :both_versions,
-  // Why the open change couldn't be shown in the pager, or empty.
+  // Why the open change, or else the list's changes, couldn't be shown in the pager, or empty.
   pub notice: Text = "",
   // Whether Ctrl-C was pressed at the wait after the pager, where the view doesn't get the keys.
   pub is_interrupted: Bool = false,
@@ -99,12 +99,14 @@ pub fn App.search(edit self, query: Str) {
   @query = query
   @rows = Frozen.of(best_matches(@paths, query))
   @selected = 0
+  @notice.clear()
 }
 
 pub fn App.open_selected(edit self) {
   claim if @row_count() > 0 { @opened == @change_at(@selected) }
 
   if @row_count() > 0 { @opened = @change_at(@selected) }
+  @notice.clear()
 }
 
 pub fn App.close(edit self) {

@@ -11,6 +11,11 @@ pub fn entry(change: Change, before: Str, after: Str) -> Text {
   "{heading(change)}{rows(before, after)}\n"
 }
 
+// Returns the part of the page for a path whose texts couldn't be read.
+pub fn entry_with_notice(change: Change, notice: Str) -> Text {
+  "{heading(change)}({legible.line(notice)})\n\n"
+}
+
 // Returns the page's last line.
 pub fn total(shown: Size, not_shown: Size) -> Text {
   "=== {counted(shown + not_shown, "path")}: {shown} shown, {not_shown} not shown ===\n"

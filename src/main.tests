@@ -259,7 +259,8 @@ fn browse_with(keys: [Str], pager_script: Script = Script { steps: [:read_to_end
 test "Ctrl-R shows the lines that changed, and Enter still shows them all" {
   save_image("v1", "first", "/f", "a\nb\nc\nd\ne\nf\ng\nh\ni\nj\nk\nl\n")
   save_image("v2", "second", "/f", "a\nb\nc\nd\ne\nF\ng\nh\ni\nj\nk\nl\n")
-  browse_with(["\r", ctrl_r, "\n", "\r", "\n"])
+  browse_with([ctrl_r, "\n", "\r", ctrl_r, "\n", "\r", "\n"])
+  expect Exec.stdin_of(1) == Exec.stdin_of(0)
   expect Exec.stdin_of(0) == """
     === altered /f, from old layer 1 and new layer 1 ===
     (2 unchanged lines)
@@ -276,7 +277,7 @@ test "Ctrl-R shows the lines that changed, and Enter still shows them all" {
     === 1 path: 1 shown, 0 not shown ===
 
     """
-  expect Exec.stdin_of(1).lines().count(line => line.starts_with("    ")) == 24
+  expect Exec.stdin_of(2).lines().count(line => line.starts_with("    ")) == 24
 }
 
 // Saves the file's blob, and returns its line in a manifest.
@@ -330,4 +331,104 @@ test "Ctrl-R in the details starts no pager for a file that can't be read" {
   tamper_with_job()
   browse_with(["{search}\r", ctrl_r])
   expect Stdout.out.contains(notice) and Exec.calls.is_empty()
+}
+
+const binary_entry = """
+  === altered /bin/x, from old layer 1 and new layer 2 ===
+  (Can't show the old version: it isn't text)
+
+
+  """
+
+test "Ctrl-R in the list shows every path, and goes on past one that can't be read" {
+  save_rebuild()
+  browse_with([ctrl_r, "\n"])
+  expect Exec.calls.size == 1 and Stdout.out.contains("Press Enter to go back.")
+  expect Exec.stdin_of(0)
+    == "{binary_entry}{job_entry}{motd_entry}{lock_entry}=== 4 paths: 3 shown, 1 not shown ===\n"
+}
+
+test "the page has what the search leaves, and the search and the cursor are kept" {
+  save_rebuild()
+  browse_with(["etc\x1b[B{ctrl_r}", "\n", ctrl_r, "\n", "\r", ctrl_r, "\n"])
+  expect Exec.stdin_of(0) == "{job_entry}{motd_entry}=== 2 paths: 2 shown, 0 not shown ===\n"
+  expect Exec.stdin_of(1) == Exec.stdin_of(0)
+  expect Exec.stdin_of(2) == "{motd_entry}=== 1 path: 1 shown, 0 not shown ===\n"
+}
+
+test "a search that leaves nothing starts no pager" {
+  save_rebuild()
+  browse_with(["qqq", ctrl_r])
+  expect Exec.calls.is_empty() and not Stdout.out.contains("Press Enter")
+}
+
+test "a blob that has been tampered with is left off the page" {
+  save_rebuild()
+  tamper_with_job()
+  browse_with([ctrl_r, "\n"])
+  expect Exec.stdin_of(0) == """
+    {binary_entry}=== added /etc/job, from new layer 2 ===
+    (Can't show the new version: its blob doesn't match the manifest)
+
+    {motd_entry}{lock_entry}=== 4 paths: 2 shown, 2 not shown ===
+
+    """
+}
+
+test "the page is in the order of the rows, and has those that are off the screen" {
+  others = List.filled_by(60, n => "/bin/remote-shutdown{n.zero_pad(2)}")
+  io.save("v1", "end")
+  lines = (others + ["/etc/motd", "/lock"]).map(path => stored_file(path, ""))
+  io.save("v2", closed("layer all\n{lines.join("\n")}"))
+  browse_with(["motd", ctrl_r, "\n"])
+
+  best_first: List<Text> = ["/etc/motd"]
+  entries = (best_first + others).map(path => "=== added {path}, from new layer 1 ===\n(empty)\n\n")
+  expect Exec.stdin_of(0) == entries.join("") + "=== 61 paths: 61 shown, 0 not shown ===\n"
+}
+
+test "a missing blob's notice takes one line, whatever its folder is called" {
+  Env.arguments = ["v1", "v2", "--blobs", "two\nlines\x1b"]
+  browse_with(["motd", ctrl_r, "\n"])
+  [_, notice, "", "=== 1 path: 0 shown, 1 not shown ==="] = Exec.stdin_of(0).lines() else {
+    panic("the page is {Exec.stdin_of(0)}")
+  }
+
+  expect notice.starts_with("(Can't show the old version: ") and not notice.contains("\x1b")
+  expect notice.ends_with("no such file or folder)")
+}
+
+test "nothing on the page of changes reaches the terminal as a command" {
+  command = "{each_control()}§"
+  Env.vars["PAGER"] = ""
+  save_image("v1", "old{command}", "/motd{command}", "Hello{command}")
+  save_image("v2", "new{command}", "/motd{command}", "Welcome{command}")
+  browse_with([each("", "\r"), ctrl_r, "\n"])
+  expect Stdout.out.contains("+            1  Welcome") and not Stdout.out.contains(command)
+}
+
+test "a pager that fails at Ctrl-R is reported, in the list or the details" {
+  save_rebuild()
+  browse_with(["job", each("", "\r"), ctrl_r], Script { code: 3, steps: [:read_to_end] })
+  expect Stdout.out.contains("The pager failed")
+}
+
+test "Ctrl-C at the wait after the list's page quits" {
+  run_as_written()
+  Env.vars["PAGER"] = ""
+  Stdin.after(1s, ctrl_r)
+  Signals.after(2s, :int)
+  expect main() == 130 and Terminal.mode is :normal
+}
+
+test "quitting the pager early stops the work, and isn't a failure" {
+  text = "a line\n".repeat(1000)
+  _ = stored_file("/", text)
+  lines = List.filled_by(500, n => file_line("/{n}", text))
+  io.save("v1", "end")
+  io.save("v2", closed("layer all\n{lines.join("\n")}"))
+  browse_with([ctrl_r, "\n"], Script { steps: [:read_until("\n")] })
+  expect Stdout.out.contains("Press Enter to go back.") and not Stdout.out.contains("failed")
+  expect Exec.stdin_of(0).starts_with("=== added /0, from new layer 1 ===\n")
+  expect 0 < Disk.open.calls.size < 50
 }

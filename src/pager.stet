@@ -1,8 +1,10 @@
 // Shows a file's two versions, or the lines that changed, in the user's pager.
+import error
 import io
 import sha256
 import sockets
 import system
+import tasks
 import terminal
 import user
 import ./app { App, Image }
@@ -24,7 +26,8 @@ pub fn show_requested(edit app: App, blob_folder: Path, screen: terminal.Screen)
   app.notice = {
     reply = match app.requested {
       :both_versions => show_both_versions(app, blob_folder, screen)
-      :changes => show_opened_changes(app, blob_folder, screen)
+      :opened_changes => show_opened_changes(app, blob_folder, screen)
+      :listed_changes => stream_to_pager(screen, add => write_listed_changes(app, blob_folder, add))
     }
 
     app.is_interrupted = reply is :interrupted
@@ -75,6 +78,24 @@ fn show_opened_changes(app: App, blob_folder: Path, screen: terminal.Screen) -> 
   run_pager(read_entry(change, blob_folder) + change_page.total(1, 0), screen)
 }
 
+// The page can be far larger than memory, so each path is sent before the next is read.
+fn write_listed_changes(app: App, blob_folder: Path, add: fn([u8]) fails error.Error) {
+  var not_shown = 0
+  for row in 0..app.row_count() {
+    change = app.change_at(row)
+    entry = read_entry(change, blob_folder) catch failure {
+      not_shown += 1
+      change_page.entry_with_notice(change, failure.notice)
+    }
+
+    // Quitting the pager or a signal cancels the reads, which mustn't be blamed on the blobs.
+    if not tasks.yield_now() { return }
+    add(entry)
+  }
+
+  add(change_page.total(app.row_count() - not_shown, not_shown))
+}
+
 fn read_entry(change: Change, blob_folder: Path) -> Text {
   before = if change.before() is some(was) { read_version("old", was, blob_folder) } else { Text() }
   after = if change.after() is some(now) { read_version("new", now, blob_folder) } else { Text() }
@@ -88,8 +109,15 @@ fn read_version(side: Str, version: Version, blob_folder: Path) -> Text {
 }
 
 fn run_pager(text: Str, screen: terminal.Screen) -> Reply {
+  stream_to_pager(screen, add => add(text))
+}
+
+fn stream_to_pager(
+  screen: terminal.Screen,
+  write: fn(fn([u8]) fails error.Error) fails error.Error,
+) -> Reply {
   screen.release_while(() => {
-    user.any_pager(add => add(text))
+    user.any_pager(write)
 
     // A pager may print a short text and exit at once, and the screen would then cover it.
     wait_for_enter()

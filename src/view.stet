@@ -29,6 +29,11 @@ pub fn show(edit app: App) {
     if app.query.is_empty() { ui.quit() } else { app.search("") }
   }
 
+  if app.row_count() > 0 and ui.is_pressed(:char('r'), mods: :ctrl) {
+    ask_for_pager(edit app, :listed_changes)
+  }
+
+  if app.opened is none { notice(app) }
   ui.label(list_help(app), style: ui.theme().muted)
   if app.opened is some(change) { details(edit app, change) }
 }
@@ -36,7 +41,12 @@ pub fn show(edit app: App) {
 // ui.key_help would leave out the keys that the search box and the list handle.
 fn list_help(app: App) -> Text {
   if app.opened is not none { return "" }
-  "up/down move  enter open  escape {if app.query.is_empty() { "quit" } else { "clear" }}"
+  escape_action = if app.query.is_empty() { "quit" } else { "clear" }
+  "up/down move  enter open  ctrl+r changes  escape {escape_action}"
+}
+
+fn notice(app: App) {
+  if not app.notice.is_empty() { ui.text(app.notice, style: ui.theme().error) }
 }
 
 fn summary(image: Image) -> Text {
@@ -98,13 +108,16 @@ fn details(edit app: App, change: Change) {
       version_details("New:", app.after, change.after())
     }))
 
-    if not app.notice.is_empty() { ui.text(app.notice, style: ui.theme().error) }
+    notice(app)
     has_two_versions = change.difference is :altered(_, _)
     if has_two_versions and ui.is_pressed(:enter, help: "read both versions") {
       ask_for_pager(edit app, :both_versions)
     }
 
-    if ui.is_pressed(:char('r'), mods: :ctrl, help: "changes") { ask_for_pager(edit app, :changes) }
+    if ui.is_pressed(:char('r'), mods: :ctrl, help: "changes") {
+      ask_for_pager(edit app, :opened_changes)
+    }
+
     if ui.is_pressed(:escape, help: "back") { app.close() }
     ui.key_help()
   })

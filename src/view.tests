@@ -417,5 +417,34 @@ test "the details offer the changes of an altered, an added or a removed path" {
   shown.session.resize((80, 24))
   expect details_text(shown.press("{each("motd", "tool", "index")}\r")).contains("ctrl+r changes")
   _ = shown.press(ctrl_r)
-  expect shown.session.take_hand_over() and shown.app.requested is :changes
+  expect shown.session.take_hand_over() and shown.app.requested is :opened_changes
+}
+
+test "the list offers its changes, and asking leaves the search and the cursor alone" {
+  var shown = browser()
+  before = shown.press("o{down}").text()
+  expect before.contains("ctrl+r changes")
+  expect shown.press(ctrl_r).text() == before and shown.app.selected == 1
+  expect shown.session.take_hand_over() and shown.app.requested is :listed_changes
+}
+
+test "Ctrl-R does nothing if there are no rows" {
+  (after, typed): (Text, Str) = each((old_lines(), ""), (new_lines(), "qqq"))
+  var shown = browser(after: after)
+  before = shown.press(typed).text()
+  expect shown.press(ctrl_r).text() == before and not shown.session.take_hand_over()
+}
+
+test "the list's notice stays until the search changes or a path is opened" {
+  var shown = browser()
+  shown.app.notice = "The pager failed"
+  expect shown.press(down).text().contains("The pager failed")
+  expect not shown.press(each("o", "\r")).text().contains("The pager failed")
+}
+
+test "the details' notice isn't repeated under the list" {
+  var shown = browser()
+  _ = shown.press("\r")
+  shown.app.notice = "It isn't text"
+  expect shown.press("").text().count("It isn't text") == 1
 }
