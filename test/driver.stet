@@ -26,11 +26,13 @@ pub fn start(pager: Setting) -> Running {
   Running { child, screen: tui.Pane.new(80, 24, 0) }
 }
 
+pub fn Running.shows(self, text: Str) -> Bool { @screen.frame(0).text().contains(text) }
+
 // Types the keys, and waits until the screen shows `expected`.
 pub fn Running.press(edit self, keys: Str, expected: Str) {
   terminal = Exec.stream(@child, :input) else panic("it has no terminal")
   terminal.add(keys.bytes)
-  while not @screen.frame(0).text().contains(expected) {
+  while not @shows(expected) {
     output = tasks.limit_waits(30s, () => terminal.next()) catch _ { none }
     _ = @screen.push(output else panic("it didn't show {expected}, but {@screen.frame(0).text()}"))
   }

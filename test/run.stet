@@ -66,6 +66,11 @@ fn main() {
   failed.press("\r", "The pager failed")
   leave(failed)
 
+  var listed = driver.start("exit 3")
+  listed.press("", "ctrl+r changes")
+  listed.press("\x12", "The pager failed")
+  listed.quit()
+
   interrupt_at_each_step()
   refuse_a_large_binary()
 }

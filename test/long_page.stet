@@ -1,0 +1,61 @@
+// Pages the changes of 50,000 files, and those of two texts of 200,000 lines.
+import codec
+import io
+import random
+import sha256
+import ./driver
+
+const line_count = 200_000
+
+// Saves an image in which each of `file_count` files has this text.
+fn save_image(manifest: Path, text: Str, file_count: Size = 1) {
+  checksum = codec.hex(sha256.sha256(text))
+  io.make_folders("blobs")
+  io.save("blobs/{checksum}", text, durable: false)
+  files = List.filled_by(file_count, n => "file {text.size} {checksum} /f{n.zero_pad(5)}\n")
+  io.save(manifest, "layer base\n{files.join("")}end\n", durable: false)
+}
+
+// Presses Ctrl-R in the list. The pager has to print `expected` and end in time, with no failure.
+fn page_through(pager: Setting, expected: Str, limit: Duration) {
+  var running = driver.start(pager)
+  running.press("", "escape quit")
+  start = Clock.monotonic()
+  running.press("\x12", "Press Enter to go back.")
+  taken = Clock.monotonic() - start
+  if taken > limit { panic("{expected} took {taken}") }
+  running.press("", expected)
+
+  running.press("\r", "escape quit")
+  if running.shows("failed") { panic("a failure was reported after {expected}") }
+  running.quit()
+}
+
+fn page_many_files() {
+  io.save("v1", "layer base\nend\n")
+  save_image("v2", "{"x".repeat(50)}\n".repeat(1000), 50_000)
+  page_through("head -n 1", "=== added /f00000, from new layer 1 ===", 1s)
+  page_through("head -n 5000000 | wc -l", "5000000", 30s)
+}
+
+fn page_long_texts(before: [Int], after: [Int]) {
+  save_image("v1", before.map(number => "{number}\n").join(""))
+  save_image("v2", after.map(number => "{number}\n").join(""))
+  page_through("tail -n 1", "=== 1 path: 1 shown, 0 not shown ===", 5s)
+}
+
+fn main() {
+  page_many_files()
+
+  numbers = List.filled_by(line_count, at => at + 1)
+  page_long_texts(numbers, numbers.map(number => if number == 100_000 { 0 } else { number }))
+  page_long_texts(numbers, numbers.map(number => number + line_count))
+  page_long_texts(numbers, numbers.reversed())
+
+  // Lines that repeat leave nothing to line the texts up by.
+  var rng = random.new(1)
+  for kinds in [2, 1000] {
+    before = numbers.map(_ => rng.below(kinds))
+    page_long_texts(before, numbers.map(_ => rng.below(kinds)))
+  }
+}
