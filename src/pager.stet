@@ -15,7 +15,7 @@ import ./layers { Content, Version }
 import ./legible_meaning { is_plain }
 import ./page
 
-// How long the wait for Enter has to end after Ctrl-C.
+// How long a page or the wait for Enter has to end after Ctrl-C.
 const time_to_stop = 5s
 
 type NotShown { notice: Text }
@@ -27,7 +27,7 @@ pub fn show_requested(edit app: App, blob_folder: Path, screen: terminal.Screen)
     reply = match app.requested {
       :both_versions => show_both_versions(app, blob_folder, screen)
       :opened_changes => show_opened_changes(app, blob_folder, screen)
-      :listed_changes => stream_to_pager(screen, add => write_listed_changes(app, blob_folder, add))
+      :listed_changes => show_listed_changes(app, blob_folder, screen)
     }
 
     app.is_interrupted = reply is :interrupted
@@ -77,6 +77,22 @@ fn show_opened_changes(app: App, blob_folder: Path, screen: terminal.Screen) -> 
   some(change) = app.opened else panic("the pager is offered only for an open change")
   run_pager(read_entry(change, blob_folder) + change_page.total(1, 0), screen)
 }
+
+fn show_listed_changes(app: App, blob_folder: Path, screen: terminal.Screen) -> Reply {
+  stream_to_pager(screen, add => {
+    if has_pager() { return write_listed_changes(app, blob_folder, add) }
+
+    // The page goes straight to the terminal, maybe for minutes, and there's no pager to quit.
+    _ = sockets.until_signal(
+      [:int],
+      time_to_stop,
+      () => write_listed_changes(app, blob_folder, add),
+    )
+  })
+}
+
+// `user.any_pager` goes by the same rule, but doesn't say which way it went.
+fn has_pager() -> Bool { Env.get("PAGER") != "" and Env.get("TERM") != "dumb" }
 
 // The page can be far larger than memory, so each path is sent before the next is read.
 fn write_listed_changes(app: App, blob_folder: Path, add: fn([u8]) fails error.Error) {

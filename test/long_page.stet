@@ -36,6 +36,15 @@ fn page_many_files() {
   save_image("v2", "{"x".repeat(50)}\n".repeat(1000), 50_000)
   page_through("head -n 1", "=== added /f00000, from new layer 1 ===", 1s)
   page_through("head -n 5000000 | wc -l", "5000000", 30s)
+
+  // With no pager, Ctrl-C stops the page.
+  var running = driver.start("")
+  running.press("", "escape quit")
+  running.press("\x12", "xxxxx")
+  running.press("\x03", "Press Enter to go back.")
+  if running.shows("not shown") { panic("the page went on after Ctrl-C") }
+  running.press("\r", "escape quit")
+  running.quit()
 }
 
 fn page_long_texts(before: [Int], after: [Int]) {
