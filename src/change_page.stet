@@ -1,27 +1,42 @@
 // Lays out the page of changes, which has the lines that differ in each file.
 import diff
+import ./change_page_meaning as meaning
 import ./changes { Change }
 import ./legible
+import ./page { is_harmless }
 
 // How many unchanged lines are shown on each side of a marked one.
 const context_lines = 3
 
 // Returns one path's part of the page, given its two texts.
 pub fn entry(change: Change, before: Str, after: Str) -> Text {
+  claim any body: Text {
+    meaning.are_rows(body, before, after)
+      and result.bytes == heading(change).bytes + body.bytes + ['\n']
+  }
+
+  claim is_harmless(result)
+
   "{heading(change)}{rows(before, after)}\n"
 }
 
 // Returns the part of the page for a path whose texts couldn't be read.
 pub fn entry_with_notice(change: Change, notice: Str) -> Text {
+  claim is_harmless(result)
+
   "{heading(change)}({legible.line(notice)})\n\n"
 }
 
 // Returns the page's last line.
 pub fn total(shown: Size, not_shown: Size) -> Text {
+  claim is_harmless(result)
+
   "=== {counted(shown + not_shown, "path")}: {shown} shown, {not_shown} not shown ===\n"
 }
 
 fn heading(change: Change) -> Text {
+  claim is_harmless(result)
+
   path = legible.path(change.path)
   match change.difference {
     :added(now) => "=== added {path}, from new layer {now.layer + 1} ===\n"
@@ -34,13 +49,25 @@ fn heading(change: Change) -> Text {
 
 // Returns the rows that lead from one text to the other. A version that's absent counts as empty.
 fn rows(before: Str, after: Str) -> Text {
+  claim meaning.are_rows(result, before, after)
+  claim is_harmless(result)
+
   if before.is_empty() and after.is_empty() { return "(empty)\n" }
-  var page = ""
-  for row in diff.lines(before, after, context_lines) { page.add(row_text(row)) }
-  page
+  compared = diff.lines(before, after, context_lines)
+  var written = ""
+  for at, row in compared {
+    invariant written.bytes == meaning.layout(compared[..at]) and is_harmless(written)
+
+    written.add(row_text(row))
+  }
+
+  written
 }
 
 fn row_text(row: diff.Row) -> Text {
+  claim result.bytes == meaning.row_layout(row)
+  claim is_harmless(result)
+
   text = row.text.utf8() else panic("a text's lines are UTF-8 too")
   match row.kind {
     :same => line_row(" ", row.old_line, row.new_line, text)

@@ -1,0 +1,45 @@
+// What the page of changes has to be, as README.md describes it. Only claims use this. It repeats
+// change_page.stet on purpose, and shares no code with it, so that a slip in one can't change both.
+import diff
+import ./legible_meaning { shown }
+
+// Whether these are a path's rows, for these two texts.
+pub spec fn are_rows(page: [u8], before: [u8], after: [u8]) -> Bool {
+  if before.size == 0 and after.size == 0 { return page == "(empty)\n".bytes }
+  any rows: List<diff.Row> { cover(rows, before, after) and page == layout(rows) }
+}
+
+// The rows that aren't `+` are exactly the old text, and those that aren't `-` the new one. So no
+// changed line is unmarked. Each row is whole lines, and its numbers are true.
+pub spec fn cover(rows: [diff.Row], before: [u8], after: [u8]) -> Bool {
+  diff.text_without(rows, :added) == before
+    and diff.text_without(rows, :removed) == after
+    and diff.are_numbered_lines(rows, before, after)
+}
+
+pub spec fn layout(rows: [diff.Row]) -> [u8] {
+  last = rows.last() else return []
+  layout(rows[..rows.size - 1]) + row_layout(last)
+}
+
+pub spec fn row_layout(row: diff.Row) -> [u8] {
+  has_newline = row.text.last() == '\n'
+  line = if has_newline { row.text[..row.text.size - 1] } else { row.text }
+  if row.kind is :collapsed {
+    count = line.parts('\n').size
+    noun = if count == 1 { " unchanged line)\n" } else { " unchanged lines)\n" }
+    return "(".bytes + signed_decimal(count) + noun.bytes
+  }
+
+  mark = if row.kind is :removed { "-" } else if row.kind is :added { "+" } else { " " }
+  old_number = if row.kind is :added { [] } else { signed_decimal(row.old_line) }
+  new_number = if row.kind is :removed { [] } else { signed_decimal(row.new_line) }
+  mark.bytes
+    + old_number.pad_start(6, ' ')
+    + " ".bytes
+    + new_number.pad_start(6, ' ')
+    + "  ".bytes
+    + shown(line)
+    + "\n".bytes
+    + if has_newline { [] } else { "(no newline at the end)\n".bytes }
+}
