@@ -23,6 +23,10 @@ type Reply = go_back | interrupted
 
 // Shows the page that the view asked for. If it can't, it leaves a notice in the app that says why.
 pub fn show_requested(edit app: App, blob_folder: Path, screen: terminal.Screen) {
+  // Nothing that the pager is given can send commands to the terminal.
+  claim before send(text, _) { page.is_harmless(text) }
+  claim never uses user.any_pager except [stream_to_pager]
+
   app.notice = {
     reply = match app.requested {
       :both_versions => show_both_versions(app, blob_folder, screen)
@@ -74,6 +78,16 @@ fn read_section(side: Str, image: Image, path: Str, version: Version, blob_folde
 }
 
 fn show_opened_changes(app: App, blob_folder: Path, screen: terminal.Screen) -> Reply {
+  // The pager is given the open path's changes, and then the last line.
+  claim before run_pager(text, _) {
+    app.opened is some(opened)
+      and last read_entry(change, _) returned entry
+      and change == opened
+      and last change_page.total(shown, not_shown) returned total
+      and (shown, not_shown) == (1, 0)
+      and text.bytes == entry.bytes + total.bytes
+  }
+
   some(change) = app.opened else panic("the pager is offered only for an open change")
   run_pager(read_entry(change, blob_folder) + change_page.total(1, 0), screen)
 }
@@ -96,8 +110,29 @@ fn has_pager() -> Bool { Env.get("PAGER") != "" and Env.get("TERM") != "dumb" }
 
 // The page can be far larger than memory, so each path is sent before the next is read.
 fn write_listed_changes(app: App, blob_folder: Path, add: fn([u8]) fails error.Error) {
+  // Each row's path is sent in turn, with its changes or a notice, and then the last line.
+  claim before send(text, _) {
+    row = send.calls.size
+    if row < app.row_count() {
+      is_latest_entry(text, app.change_at(row))
+    } else {
+      row == app.row_count()
+        and last change_page.total(shown, not_shown) returned total
+        and text == total
+        and shown + not_shown == app.row_count()
+        and not_shown == change_page.entry_with_notice.calls.size
+    }
+  }
+
+  // None is left out, unless the work is stopped.
+  claim if succeeds {
+    send.calls.size == app.row_count() + 1 or is_stopped returned true
+  }
+
   var not_shown = 0
   for row in 0..app.row_count() {
+    invariant send.calls.size == row and not_shown == change_page.entry_with_notice.calls.size
+
     change = app.change_at(row)
     entry = read_entry(change, blob_folder) catch failure {
       not_shown += 1
@@ -105,17 +140,42 @@ fn write_listed_changes(app: App, blob_folder: Path, add: fn([u8]) fails error.E
     }
 
     // Quitting the pager or a signal cancels the reads, which mustn't be blamed on the blobs.
-    if not tasks.yield_now() { return }
-    add(entry)
+    if is_stopped() { return }
+    send(entry, add)
   }
 
-  add(change_page.total(app.row_count() - not_shown, not_shown))
+  send(change_page.total(app.row_count() - not_shown, not_shown), add)
+}
+
+fn is_stopped() -> Bool { not tasks.yield_now() }
+
+// Whether the text was just made for this change, with its rows or, if the read failed, a notice.
+spec fn is_latest_entry(text: Str, change: Change) -> Bool {
+  (last read_entry(read, _) returned entry and read == change and text == entry)
+    or (read_entry(change, _) failed _
+      and last change_page.entry_with_notice(noticed, _) returned entry
+      and noticed == change
+      and text == entry)
 }
 
 fn read_entry(change: Change, blob_folder: Path) -> Text {
+  // What's compared is the path's old text and its new one, as the manifests describe them.
+  claim if succeeds {
+    last change_page.entry(compared, before, after) returned entry
+      and result == entry
+      and compared == change
+      and is_text_of(before, change.before())
+      and is_text_of(after, change.after())
+  }
+
   before = if change.before() is some(was) { read_version("old", was, blob_folder) } else { Text() }
   after = if change.after() is some(now) { read_version("new", now, blob_folder) } else { Text() }
   change_page.entry(change, before, after)
+}
+
+spec fn is_text_of(text: Str, version: Version?) -> Bool {
+  present = version else return text.is_empty()
+  text.size == present.content.size and sha256.sha256(text) == present.content.checksum
 }
 
 fn read_version(side: Str, version: Version, blob_folder: Path) -> Text {
@@ -125,8 +185,11 @@ fn read_version(side: Str, version: Version, blob_folder: Path) -> Text {
 }
 
 fn run_pager(text: Str, screen: terminal.Screen) -> Reply {
-  stream_to_pager(screen, add => add(text))
+  stream_to_pager(screen, add => send(text, add))
 }
+
+// Everything for the pager has to go through here, since claims can't name a callback's calls.
+fn send(text: Str, add: fn([u8]) fails error.Error) { add(text) }
 
 fn stream_to_pager(
   screen: terminal.Screen,
