@@ -12,11 +12,45 @@ isn't listed, and one that a marker hides counts as removed.
 | Letters | Narrow the list, best matches first. Case matters once you type a capital. |
 | Up, Down, Page Up, Page Down | Move the cursor, or scroll details that don't fit. |
 | Enter | Opens a path, to show which layer of each image supplies it. On an altered text file, Enter again shows both versions in `$PAGER`, or in `less`. |
+| Ctrl-R | Shows the lines that changed in the pager: those of the open path, or in the list those of every path that the search leaves. |
 | Esc | Goes back, then clears the search, then quits. |
 
 A character in a path that you couldn't otherwise see shows as its code, as in `/bin/ls<U+0020>`.
 So does one in a text in the pager, as in `ad<U+200B>min`, but there tabs and ordinary spaces stay as
 they are, a carriage return is ␍, a real ␍ is `<U+240D>`, and `<` is `<U+003C>` only before `U+`.
+
+## The page of changes
+In the example's list, Ctrl-R gives this:
+
+```
+=== removed /etc/motd, from old layer 1 ===
+-     1         Welcome
+
+=== altered /srv/shop/config.toml, from old layer 2 and new layer 3 ===
+      1      1  port = 8080
+-     2         debug = false
++            2  debug = true
+
+=== altered /srv/shop/server, from old layer 2 and new layer 3 ===
+(Can't show the old version: it isn't text)
+
+=== removed /var/cache/apt/index, from old layer 1 ===
+-     1         i
+(no newline at the end)
+
+=== removed /var/cache/apt/lists/main, from old layer 1 ===
+-     1         main
+(no newline at the end)
+
+=== added /var/cache/apt/lock, from new layer 2 ===
+(empty)
+
+=== 6 paths: 5 shown, 1 not shown ===
+```
+
+A row has a mark, the line's old and new numbers, and the line. `-` marks a line that's only in the
+old text, and `+` one that's only in the new. Unchanged lines are shown if they're within three lines
+of a marked one, and each run of the others is counted, as in `(12 unchanged lines)`.
 
 ## Manifests
 A manifest is UTF-8 text that lists layers, lowest first. Blank lines, and lines that start with
@@ -43,8 +77,8 @@ SHA-256 in lower case. Only the files that you read need to be there.
 - Look-alike letters aren't marked, in a path or a text. A Cyrillic а passes for a Latin a, and the
   two ways to write é look the same. A space where a long path wraps can't be seen either.
 - A line that the pager wraps can imitate a heading.
-- Only an altered UTF-8 file whose blobs aren't links can be read in the pager. An added or removed
-  file can't, and nor can Latin-1 text.
+- Only a UTF-8 file whose blobs aren't links can be read in the pager. Latin-1 text can't.
+- Where more than 200 lines have to be marked, the page of changes may mark more than it needs to.
 
 ## How it's checked
 Run `stet prove --thorough`, and then `stet test --thorough --scripts`. The proofs rely on the claims
@@ -56,10 +90,12 @@ of Stet's libraries, and say nothing of a run that panics or runs out of memory.
 | Flattening | A layer's file is never present if a higher layer has a deletion marker at or above it, or an opaque directory above it. A file that no higher layer hides is present, with its own size, checksum and layer, and nothing else is. A single layer flattens to exactly its own files. | Loading the two named files, as old and new. |
 | The list | With no search, it has one row for each changed path, in byte order, rightly called added, removed or altered, and none for a path whose size and checksum match. Opening the cursor's row gives the two images' versions of its path. | Handling keys, and drawing the rows and the details, including how a path is written and a layer's number and name. |
 | Searching | It's given every changed path and may return them all, and the rows always belong to the current search. | Which paths match, that each is listed once, their order and their highlights. |
-| The pager | What's handed over is the open path's old text and then its new one, each line numbered, whole and in order. Characters are replaced as described above, going by Stet's Unicode tables for which are unseen. Two different lines are never written the same, and no control character is left but tabs and newlines. | Reading a whole text back from its page, what the headings say, piping it to the pager, showing a valid text at all, refusing a blob that's binary or a link, and telling a damaged blob from a binary one. |
+| Both versions in the pager | What's handed over is the open path's old text and then its new one, each line numbered, whole and in order. Characters are replaced as described above, going by Stet's Unicode tables for which are unseen. Two different lines are never written the same, and no control character is left but tabs and newlines. | Reading a whole text back from its page, what the headings say, piping it to the pager, showing a valid text at all, refusing a blob that's binary or a link, and telling a damaged blob from a binary one. |
+| A path's changes | They compare the path's old text with its new one. Counting the runs that are left out, the rows that aren't `+` are exactly the old text and those that aren't `-` the new, so no changed line is unmarked. Each line number is true, each run's count is right, and each line is written as at Enter. | Working out the new text from the old one and the printed page, marking the fewest lines, putting `-` before `+`, which unchanged lines are shown, and what the headings say. |
+| The page of changes | It has the open path, or else each of the list's rows once and in order, unless the work is stopped first. A row has its changes, or a notice if reading them failed. The last line is given the right counts. No control character is left but tabs and newlines. | The wording of the notices and the last line, piping it to the pager, stopping when the pager is quit and not before, and its time and memory. |
 
 **Checked on every call:** a text is read only if it has the manifest's size and checksum. The
-pager's proof rests on that check.
+proofs about both pages rest on that check.
 
 **Also only tested:** keeping an image's control characters off the browser's own screen and out of
 error messages, and exit codes.
@@ -67,3 +103,6 @@ error messages, and exit codes.
 One test generates pairs of manifests, and compares the screen with a plain model that unpacks them.
 One script browses two images of 500,000 files, which take a second or two and 400 MB to open.
 Another refuses a binary of 200 MB, which takes 3 MB of memory, as measured by hand.
+A third pages 50,000 files of 1,000 lines, and pairs of texts of 200,000 lines. By hand, all of the
+50,000 took 17 seconds and 22 MB, and each pair under a second. A file's part of the page is held
+whole, so a text of 40 MB took 150 MB, and one of ten million empty lines 580 MB.

@@ -432,3 +432,18 @@ test "quitting the pager early stops the work, and isn't a failure" {
   expect Exec.stdin_of(0).starts_with("=== added /0, from new layer 1 ===\n")
   expect 0 < Disk.open.calls.size < 50
 }
+
+const example_blobs = embed "../example/blobs/"
+const old_example: [u8] = embed "../example/old.manifest"
+const new_example: [u8] = embed "../example/new.manifest"
+const readme: [u8] = embed "../README.md"
+
+test "README.md has the example's page, and the example has every blob for it" {
+  io.make_folders("blobs")
+  for (name, bytes) in example_blobs { io.save("blobs/{name}", bytes) }
+  io.save("v1", old_example)
+  io.save("v2", new_example)
+  browse_with([ctrl_r, "\n"])
+  expect readme.contains("```\n{Exec.stdin_of(0)}```\n")
+  expect Exec.stdin_of(0).ends_with("=== 6 paths: 5 shown, 1 not shown ===\n")
+}
