@@ -43,3 +43,13 @@ pub spec fn row_layout(row: diff.Row) -> [u8] {
     + "\n".bytes
     + if has_newline { [] } else { "(no newline at the end)\n".bytes }
 }
+
+// The layout takes each row for at least one line, and for just one unless it's a run.
+pub proof fn rows_are_lines(rows: [diff.Row], before: [u8], after: [u8]) {
+  require diff.are_numbered_lines(rows, before, after)
+  claim every row in rows {
+    row.text.size > 0 and (row.kind is :collapsed or not row.text[..row.text.size - 1].has('\n'))
+  }
+
+  if rows.size > 0 { rows_are_lines(rows[..rows.size - 1], before, after) }
+}
