@@ -52,9 +52,9 @@ None.
   marked whenever 200 or fewer would do, and in each run of marked rows the `-` rows come first.
 - A row whose line has no newline is followed by `(no newline at the end)`. A line number of more
   than six digits widens its row. Counts on the page have no commas, as in `50000 paths`.
-- Each path is sent to the pager as soon as it's ready, so memory depends on the largest file and not
-  on the page. Quitting the pager early stops the work, and isn't a failure. Two texts of 200,000
-  lines take a few seconds at most, alike or not.
+- Each path is sent to the pager as soon as it's ready, so memory depends on the largest file and
+  not on the page. Quitting the pager early stops the work, and isn't a failure. Two texts of
+  200,000 lines take a few seconds at most, alike or not.
 - After the pager, the program waits for Enter, since a pager may print a short text and exit. The
   search, the cursor and the details are then as they were.
 - If the pager fails, the screen that started it says so. In the list, that notice stays until the
