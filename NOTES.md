@@ -1,7 +1,10 @@
 # Notes
 
 ## Open questions about the spec
-None.
+- Is it right to show each line that kept the old ending in a converted file? The ticket on line
+  endings would only count one that's far from a marked line. But it would then pass for a line that
+  was converted, such as a `#!/bin/sh` that alone stayed LF, and that breaks rule 9. So it gets an
+  unchanged row wherever it is. A file that's only just over half converted has many such rows.
 
 ## Rules that must always hold
 1. A path under a deletion marker or an opaque directory in a higher layer never shows as present.
@@ -14,10 +17,13 @@ None.
 7. A manifest that's cut off anywhere before the last letter of its `end` line is refused.
 8. I can work out a text's exact characters from what the pager is given, so two different texts
    never give the same lines. On the page of changes, that goes for each line that's shown.
-9. No changed line goes unmarked. From the old text and the page of changes I can work out the new
-   text exactly, and each line number is true.
+9. No changed line goes unmarked, unless its only change is the one that a note on line endings
+   names. From the old text and the page of changes I can work out the new text exactly, and each
+   line number is true.
 10. Every listed path is on the page of changes just once, with its changes or the reason that they
     can't be shown.
+11. The note on line endings appears only for a file that has been converted, and names the right
+    direction. In every other file, lines are compared exactly, with their spaces and endings.
 
 ## Other rules
 - A manifest is refused at its first mistake, with the line's number and exit code 1. Listing a
@@ -48,8 +54,13 @@ None.
   a path as the list does, and a layer's name as a line of text is written.
 - At Ctrl-R in the list, the page has the paths in the list's order, on screen or not. With no rows,
   nothing happens.
-- On that page, lines are compared exactly, with their spaces and endings. The fewest possible are
-  marked whenever 200 or fewer would do, and in each run of marked rows the `-` rows come first.
+- On that page, the fewest possible lines are marked whenever 200 or fewer would do, and in each run
+  of marked rows the `-` rows come first.
+- A text with no newlines, or with as many of each kind, is of neither kind, so its file gets no
+  note on line endings.
+- In a converted file, a line whose ending went against the note is marked. Only the last carriage
+  return before a newline is part of the ending, so gaining or losing another is marked too. A line
+  that's shown only because it kept the old ending has no unchanged lines shown around it.
 - A row whose line has no newline is followed by `(no newline at the end)`. A line number of more
   than six digits widens its row. Counts on the page have no commas, as in `50000 paths`.
 - Each path is sent to the pager as soon as it's ready, so memory depends on the largest file and
