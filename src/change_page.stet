@@ -2,6 +2,7 @@
 import diff
 import ./change_page_meaning as meaning
 import ./changes { Change }
+import ./endings { Conversion }
 import ./legible
 import ./page { is_harmless }
 
@@ -54,7 +55,12 @@ fn rows(before: Str, after: Str) -> Text {
 
   if before.is_empty() and after.is_empty() { return "(empty)\n" }
   compared = diff.lines(before, after, context_lines)
-  var written = ""
+  var written = if endings.conversion(before, after) is some(found) {
+    conversion_note(found)
+  } else {
+    Text()
+  }
+
   for at, row in compared {
     invariant written.bytes == meaning.layout(compared[..at]) and is_harmless(written)
 
@@ -62,6 +68,10 @@ fn rows(before: Str, after: Str) -> Text {
   }
 
   written
+}
+
+fn conversion_note(conversion: Conversion) -> Text {
+  "(line endings changed from {conversion.from.label} to {conversion.to.label})\n"
 }
 
 fn row_text(row: diff.Row) -> Text {

@@ -111,6 +111,29 @@ test "two long texts with nothing in common have all their old lines first" {
   expect marks.join("") == "-".repeat(200_000) + "+".repeat(200_000)
 }
 
+const to_crlf = "(line endings changed from LF to CRLF)\n"
+const to_lf = "(line endings changed from CRLF to LF)\n"
+
+test "a converted file's rows start with a note, even if no line is in both texts" {
+  expect rows("a\n", "b\r\n") == "{to_crlf}-     1         a\n+            1  b␍\n"
+  expect rows("a\r\n", "b\n") == "{to_lf}-     1         a␍\n+            1  b\n"
+}
+
+test "there's no note if both texts have CRLF, or one is empty" {
+  expect rows("a\r\nb\r\n", "a\r\nB\r\n") == """
+          1      1  a␍
+    -     2         b␍
+    +            2  B␍
+
+    """
+  expect rows("", "a\r\nB\r\n") == "+            1  a␍\n+            2  B␍\n"
+  expect rows("a\r\n", "") == "-     1         a␍\n"
+}
+
+test "endings are compared exactly if only half of them changed" {
+  expect rows("a\nb\n", "a\nb\r\n") == "      1      1  a\n-     2         b\n+            2  b␍\n"
+}
+
 // What a person makes of a page, with the old text beside it. `marks` has one for each line of
 // either text: `-`, `+`, a space if it's shown as unchanged, or a dot if it's left out.
 type Reading { new_text: Text, marks: Text }
@@ -122,6 +145,7 @@ fn read_back(old_text: Str, page: Str) -> Reading {
   var new_lines = List<Text>(), marks = "", old_count = 0
   for at, row in page_lines {
     if row is "(empty)" | "(no newline at the end)" { continue }
+    if at == 0 and row.starts_with("(line endings") { continue }
     if row.strip_prefix("(") is some(note) {
       count = note.cut(' ').0.to_int() else panic("a note has no count")
       expect count > 0 and note == "{count} unchanged line{if count > 1 { "s" } else { "" }})"
@@ -149,10 +173,30 @@ fn read_back(old_text: Str, page: Str) -> Reading {
   Reading { new_text: new_lines.join(""), marks }
 }
 
+fn is_mostly(text: Str, ending: Str) -> Bool {
+  found = text.split_inclusive('\n').map(line => split_ending(line).1).filter(end => end != "")
+  2 * found.count(end => end == ending) > found.size
+}
+
+// Returns a line without its ending, and that ending, which is empty if it has no newline.
+fn split_ending(line: Str) -> (Str, Str) {
+  size = if line.ends_with("\r\n") { 2 } else if line.ends_with("\n") { 1 } else { 0 }
+  (line[..line.size - size], line[line.size - size..])
+}
+
+// The note that these texts have to get, if any.
+fn note_for(before: Str, after: Str) -> Str? {
+  if is_mostly(before, "\n") and is_mostly(after, "\r\n") { return to_crlf }
+  if is_mostly(before, "\r\n") and is_mostly(after, "\n") { return to_lf }
+  none
+}
+
 // Checks all that's asked of two texts' rows but their length, and returns how many are marked.
 fn count_marked_and_check(before: Str, after: Str) -> Int {
-  Reading { new_text, marks } = read_back(before, rows(before, after))
+  page = rows(before, after)
+  Reading { new_text, marks } = read_back(before, page)
   expect new_text == after
+  expect [to_crlf, to_lf].first_where(note => page.starts_with(note)) == note_for(before, after)
   expect not marks.contains("+-")
   for at, mark in marks.bytes {
     nearby = marks[max(at - 3, 0)..min(at + 4, marks.size)]

@@ -1,0 +1,23 @@
+// Tells whether a file's line endings have been converted.
+
+// CRLF is a newline with a carriage return just before it, and LF is any other.
+pub table Ending | label: Str {
+  lf             | "LF"
+  crlf           | "CRLF"
+}
+
+pub data Conversion { from: Ending, to: Ending }
+
+// A file has been converted if its old text is of one kind and its new text of the other.
+pub fn conversion(before: Str, after: Str) -> Conversion? {
+  from = try kind(before)
+  to = try kind(after)
+  if from == to { none } else { Conversion { from, to } }
+}
+
+// Returns the ending that more than half of the text's newlines are, if there is one.
+fn kind(text: Str) -> Ending? {
+  crlf_count = text.count("\r\n")
+  lf_count = text.count("\n") - crlf_count
+  if crlf_count > lf_count { :crlf } else if lf_count > crlf_count { :lf } else { none }
+}
