@@ -2,6 +2,7 @@
 import diff
 import ./change_page_meaning as meaning
 import ./changes { Change }
+import ./converted
 import ./endings { Conversion }
 import ./legible
 import ./page { is_harmless }
@@ -54,13 +55,12 @@ fn rows(before: Str, after: Str) -> Text {
   claim is_harmless(result)
 
   if before.is_empty() and after.is_empty() { return "(empty)\n" }
-  compared = diff.lines(before, after, context_lines)
-  var written = if endings.conversion(before, after) is some(found) {
-    conversion_note(found)
-  } else {
-    Text()
+  if endings.conversion(before, after) is some(conversion) {
+    return conversion_note(conversion) + converted_rows(before, after, conversion)
   }
 
+  compared = diff.lines(before, after, context_lines)
+  var written = ""
   for at, row in compared {
     invariant written.bytes == meaning.layout(compared[..at]) and is_harmless(written)
 
@@ -74,6 +74,27 @@ fn conversion_note(conversion: Conversion) -> Text {
   "(line endings changed from {conversion.from.label} to {conversion.to.label})\n"
 }
 
+fn converted_rows(before: Str, after: Str, conversion: Conversion) -> Text {
+  compared = converted.compare(before, after, conversion, context_lines)
+  var written = "", left_out = 0
+  for row in compared {
+    if row.kind is :collapsed {
+      left_out += 1
+    } else {
+      written.add(run_text(left_out))
+      written.add(row_text(row))
+      left_out = 0
+    }
+  }
+
+  written + run_text(left_out)
+}
+
+// Stands for a run of so many lines that are left out.
+fn run_text(count: Int) -> Text {
+  if count == 0 { "" } else { "({counted(count, "unchanged line")})\n" }
+}
+
 fn row_text(row: diff.Row) -> Text {
   claim result.bytes == meaning.row_layout(row)
   claim is_harmless(result)
@@ -83,7 +104,7 @@ fn row_text(row: diff.Row) -> Text {
     :same => line_row(" ", row.old_line, row.new_line, text)
     :removed => line_row("-", row.old_line, none, text)
     :added => line_row("+", none, row.new_line, text)
-    :collapsed => "({counted(text.trim_suffix("\n").count("\n") + 1, "unchanged line")})\n"
+    :collapsed => run_text(text.trim_suffix("\n").count("\n") + 1)
   }
 }
 

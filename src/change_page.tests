@@ -134,22 +134,109 @@ test "endings are compared exactly if only half of them changed" {
   expect rows("a\nb\n", "a\nb\r\n") == "      1      1  a\n-     2         b\n+            2  b␍\n"
 }
 
+fn with_crlf(text: Str) -> Text { text.replace("\n", "\r\n") }
+
+test "an edit among converted lines is the only change that's marked" {
+  expect rows(lines_of("abcdefghijkl"), with_crlf(lines_of("abcdeFghijkl"))) == """
+    (line endings changed from LF to CRLF)
+    (2 unchanged lines)
+          3      3  c␍
+          4      4  d␍
+          5      5  e␍
+    -     6         f
+    +            6  F␍
+          7      7  g␍
+          8      8  h␍
+          9      9  i␍
+    (3 unchanged lines)
+
+    """
+}
+
+test "a space at the end of a converted line is a change, and a - row keeps the old ending" {
+  expect rows("a\r\nb\r\nc\r\n", "x\na\nb \nc\n") == """
+    (line endings changed from CRLF to LF)
+    +            1  x
+          1      2  a
+    -     2         b␍
+    +            3  b\x20
+          3      4  c
+
+    """
+}
+
+test "a last line with no newline has no ending to convert" {
+  expect rows("a\nb\nz", "a\r\nb\r\nz") == "{to_crlf}(3 unchanged lines)\n"
+  expect rows("a\nb\nz", "a\r\nb\r\nz\r\n") == """
+    (line endings changed from LF to CRLF)
+          1      1  a␍
+          2      2  b␍
+    -     3         z
+    (no newline at the end)
+    +            3  z␍
+
+    """
+}
+
+test "a line that kept the old ending is shown, or it would pass for converted" {
+  expect rows(lines_of("abcde"), "a\r\nb\r\nc\nd\r\ne\r\n")
+    == "{to_crlf}(2 unchanged lines)\n      3      3  c\n(2 unchanged lines)\n"
+  expect rows("a\r\nb\r\nc\r\n", "a\r\nb\nc\n")
+    == "{to_lf}      1      1  a␍\n(2 unchanged lines)\n"
+}
+
+test "a line that already had the new ending is only counted" {
+  expect rows("a\nb\r\nc\n", "a\r\nb\r\nc\r\n") == "{to_crlf}(3 unchanged lines)\n"
+  expect rows("a\r\nb\nc\r\n", "a\nb\nc\n") == "{to_lf}(3 unchanged lines)\n"
+}
+
+test "a line whose ending went against the note is marked" {
+  expect rows("a\nb\r\nc\n", "a\r\nb\nc\r\n") == """
+    (line endings changed from LF to CRLF)
+          1      1  a␍
+    -     2         b␍
+    +            2  b
+          3      3  c␍
+
+    """
+}
+
+test "one changed line is found among 200,000 that were converted" {
+  before = numbers(1, 200_000)
+  expect rows(before, with_crlf(before.replace("\n100000\n", "\nx\n"))) == """
+    (line endings changed from LF to CRLF)
+    (99996 unchanged lines)
+      99997  99997  99997␍
+      99998  99998  99998␍
+      99999  99999  99999␍
+    -100000         100000
+    +       100000  x␍
+     100001 100001  100001␍
+     100002 100002  100002␍
+     100003 100003  100003␍
+    (99997 unchanged lines)
+
+    """
+}
+
 // What a person makes of a page, with the old text beside it. `marks` has one for each line of
-// either text: `-`, `+`, a space if it's shown as unchanged, or a dot if it's left out.
+// either text: `-`, `+`, a space if it's shown as unchanged, or a dot if it's left out. It has `=`
+// for a line that's shown as unchanged though the note would have converted it.
 type Reading { new_text: Text, marks: Text }
 
 // Fails the test if a line number isn't true, or the page doesn't fit the old text.
 fn read_back(old_text: Str, page: Str) -> Reading {
   old_lines = old_text.split_inclusive('\n').list()
   page_lines = to_the_eye(page).trim_suffix("\n").split('\n').list()
+  note = note_on(page)
   var new_lines = List<Text>(), marks = "", old_count = 0
   for at, row in page_lines {
     if row is "(empty)" | "(no newline at the end)" { continue }
-    if at == 0 and row.starts_with("(line endings") { continue }
-    if row.strip_prefix("(") is some(note) {
-      count = note.cut(' ').0.to_int() else panic("a note has no count")
-      expect count > 0 and note == "{count} unchanged line{if count > 1 { "s" } else { "" }})"
-      for line in old_lines[old_count..old_count + count] { new_lines.push(line) }
+    if at == 0 and note is not none { continue }
+    if row.strip_prefix("(") is some(run) {
+      count = run.cut(' ').0.to_int() else panic("a run has no count")
+      expect count > 0 and run == "{count} unchanged line{if count > 1 { "s" } else { "" }})"
+      for line in old_lines[old_count..old_count + count] { new_lines.push(as_noted(line, note)) }
       old_count += count
       marks.add(".".repeat(count))
       continue
@@ -159,14 +246,15 @@ fn read_back(old_text: Str, page: Str) -> Reading {
     line = read_codes(row[16..].replace("␍", "\r")) + ending
     (mark, old_number, new_number) = (row[..1], row[1..7].trim(), row[8..14].trim())
     if mark != "+" {
-      expect old_lines[old_count] == line
+      was = old_lines[old_count]
+      expect line == was or (mark == " " and line == as_noted(was, note))
       old_count += 1
     }
 
     if mark != "-" { new_lines.push(line) }
     expect old_number == if mark == "+" { Text() } else { "{old_count}" }
     expect new_number == if mark == "-" { Text() } else { "{new_lines.size}" }
-    marks.add(mark)
+    marks.add(if mark == " " and line != as_noted(line, note) { "=" } else { mark })
   }
 
   expect old_count == old_lines.size
@@ -191,16 +279,25 @@ fn note_for(before: Str, after: Str) -> Str? {
   none
 }
 
+fn note_on(page: Str) -> Str? { [to_crlf, to_lf].first_where(note => page.starts_with(note)) }
+
+// Returns what the note says has become of this line.
+fn as_noted(line: Str, note: Str?) -> Text {
+  (body, ending) = split_ending(line)
+  if note is none or ending == "" { return line }
+  body + if note == to_crlf { "\r\n" } else { "\n" }
+}
+
 // Checks all that's asked of two texts' rows but their length, and returns how many are marked.
 fn count_marked_and_check(before: Str, after: Str) -> Int {
   page = rows(before, after)
   Reading { new_text, marks } = read_back(before, page)
   expect new_text == after
-  expect [to_crlf, to_lf].first_where(note => page.starts_with(note)) == note_for(before, after)
+  expect note_on(page) == note_for(before, after)
   expect not marks.contains("+-")
   for at, mark in marks.bytes {
     nearby = marks[max(at - 3, 0)..min(at + 4, marks.size)]
-    expect (mark != '.') == (nearby.has('-') or nearby.has('+'))
+    expect mark == '=' or (mark != '.') == (nearby.has('-') or nearby.has('+'))
   }
 
   marks.count("-") + marks.count("+")
@@ -209,13 +306,15 @@ fn count_marked_and_check(before: Str, after: Str) -> Int {
 // The fewest lines that have to be marked, by the textbook's table of longest common subsequences.
 fn fewest_marks(before: Str, after: Str) -> Int {
   (olds, news) = (before.split_inclusive('\n').list(), after.split_inclusive('\n').list())
+  note = note_for(before, after)
   var above = List.filled(news.size + 1, 0)
   for old_line in olds {
+    noted = as_noted(old_line, note)
     var current: List<Int> = [0]
     for at, new_line in news {
-      current.push(
-        if old_line == new_line { above[at] + 1 } else { max(above[at + 1], current[at]) }
-      )
+      is_unchanged = new_line == old_line
+        or (new_line == noted and split_ending(noted).0 == split_ending(old_line).0)
+      current.push(if is_unchanged { above[at] + 1 } else { max(above[at + 1], current[at]) })
     }
 
     above = current

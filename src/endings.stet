@@ -21,3 +21,19 @@ fn kind(text: Str) -> Ending? {
   lf_count = text.count("\n") - crlf_count
   if crlf_count > lf_count { :crlf } else if lf_count > crlf_count { :lf } else { none }
 }
+
+// Whether the two lines are the same, or differ only by this conversion.
+pub fn Conversion.leaves_unchanged(self, old_line: Str, new_line: Str) -> Bool {
+  if ending_of(old_line) == @from and ending_of(new_line) == @to {
+    return without_ending(old_line) == without_ending(new_line)
+  }
+
+  old_line == new_line
+}
+
+// A last line with no newline has none.
+pub fn ending_of(line: Str) -> Ending? {
+  if line.ends_with("\r\n") { :crlf } else if line.ends_with("\n") { :lf } else { none }
+}
+
+pub fn without_ending(line: Str) -> Str { line.strip_suffix("\r\n") else line.trim_suffix("\n") }

@@ -280,6 +280,45 @@ test "Ctrl-R shows the lines that changed, and Enter still shows them all" {
   expect Exec.stdin_of(2).lines().count(line => line.starts_with("    ")) == 24
 }
 
+test "a file in which only the endings changed is altered and shown, and Enter has every line" {
+  text = "a\nb\nc\nd\ne\nf\ng\nh\ni\nj\nk\nl\n"
+  save_image("v1", "first", "/f", text)
+  save_image("v2", "second", "/f", text.replace("\n", "\r\n"))
+  browse_with([ctrl_r, "\n", "\r", ctrl_r, "\n", "\r", "\n"])
+  expect Exec.stdin_of(1) == Exec.stdin_of(0)
+  expect Exec.stdin_of(0) == """
+    === altered /f, from old layer 1 and new layer 1 ===
+    (line endings changed from LF to CRLF)
+    (12 unchanged lines)
+
+    === 1 path: 1 shown, 0 not shown ===
+
+    """
+
+  var numbered = ""
+  for at, line in text.lines() { numbered.add("{at + 1}".pad_start(6) + "  {line}\n") }
+  expect Exec.stdin_of(2) == """
+    === old /f, from layer 1 of 1: first ===
+    {numbered}
+    === new /f, from layer 1 of 1: second ===
+    {numbered.replace("\n", "␍\n")}
+    """
+}
+
+test "an added file with CRLF gets no note" {
+  io.save("v1", "layer first\nend\n")
+  save_image("v2", "second", "/f", "a\r\nB\r\n")
+  browse_with([each("", "\r"), ctrl_r, "\n"])
+  expect Exec.stdin_of(0) == """
+    === added /f, from new layer 1 ===
+    +            1  a␍
+    +            2  B␍
+
+    === 1 path: 1 shown, 0 not shown ===
+
+    """
+}
+
 // Saves the file's blob, and returns its line in a manifest.
 fn stored_file(path: Str, text: Str) -> Text {
   io.make_folders("blobs")
