@@ -201,6 +201,17 @@ test "a line whose ending went against the note is marked" {
     """
 }
 
+test "a line isn't paired against the note when another pairing marks fewer" {
+  expect rows("a\r\na\nb\n", "a\nb\r\nc\r\n") == """
+    (line endings changed from LF to CRLF)
+    -     1         a␍
+          2      1  a
+          3      2  b␍
+    +            3  c␍
+
+    """
+}
+
 test "one changed line is found among 200,000 that were converted" {
   before = numbers(1, 200_000)
   expect rows(before, with_crlf(before.replace("\n100000\n", "\nx\n"))) == """
@@ -394,6 +405,50 @@ test "texts that need thousands of marks can be read back too" {
   kinds = each(2, 50, 5000)
   before = random_lines(edit rng, 5000, kinds).join("")
   _ = count_marked_and_check(before, random_lines(edit rng, 5000, kinds).join(""))
+}
+
+// Changes about so many in a hundred of the lines' newlines to CRLF, and joins them.
+fn with_some_crlf(edit rng: random.Rng, lines: [Text], percent: Int) -> Text {
+  lines.map(line => if rng.below(100) < percent { with_crlf(line) } else { line }).join("")
+}
+
+// How many in a hundred of the old text's newlines are CRLF, and of the new text's.
+fn each_conversion() -> (Int, Int) { each((0, 100), (100, 0), (5, 95), (35, 65), (65, 35)) }
+
+test "short texts with mixed endings are read back from the fewest marks" (seed: u64) {
+  var rng = random.new(seed)
+  (old_percent, new_percent) = each_conversion()
+  bodies = ["", "", "a", "a", "b", "a ", "a\r"]
+  lines = List.filled_by(rng.below(20), _ => "{bodies[rng.below(bodies.size)]}\n") + ["a\n"]
+  before = with_some_crlf(edit rng, lines, old_percent) + bodies[rng.below(bodies.size)]
+  moved = with_moves(edit rng, lines, rng.below(3))
+  after = with_some_crlf(edit rng, moved, new_percent) + bodies[rng.below(bodies.size)]
+  expect count_marked_and_check(before, after) == fewest_marks(before, after)
+}
+
+test "the fewest lines of a converted file are marked, when it takes up to 200" {
+  var rng = random.new(each(1, 2))
+  (old_percent, new_percent) = each_conversion()
+  lines = random_lines(edit rng, 300, each(1, 2, 10, 1_000_000))
+  before = with_some_crlf(edit rng, lines, old_percent)
+  after = with_some_crlf(edit rng, with_moves(edit rng, lines, 40), new_percent)
+  fewest = fewest_marks(before, after)
+  expect fewest <= 200 and count_marked_and_check(before, after) == fewest
+}
+
+test "200 marks are enough in a long converted text too" {
+  // Pairing each new `a` with the first of the old two would take 600.
+  before = "a\r\na\n{numbers(1, 1000)}".repeat(200)
+  expect count_marked_and_check(before, "a\n{with_crlf(numbers(1, 1000))}".repeat(200)) == 200
+}
+
+test "converted texts that need thousands of marks can be read back too" {
+  var rng = random.new(1)
+  (old_percent, new_percent) = each_conversion()
+  kinds = each(2, 5000)
+  before = with_some_crlf(edit rng, random_lines(edit rng, 3000, kinds), old_percent)
+  after = with_some_crlf(edit rng, random_lines(edit rng, 3000, kinds), new_percent)
+  _ = count_marked_and_check(before, after)
 }
 
 test "a heading has the path as the list does, and numbers layers from 1" {
