@@ -17,8 +17,13 @@ pub fn conversion(before: Str, after: Str) -> Conversion? {
 
 // Returns the ending that more than half of the text's newlines are, if there is one.
 fn kind(text: Str) -> Ending? {
-  crlf_count = text.count("\r\n")
-  lf_count = text.count("\n") - crlf_count
+  // Every file comes through here, and `text.count` is slow where there are many matches.
+  var crlf_count = 0
+  for at in 1..text.size {
+    crlf_count += if text[at - 1] == '\r' and text[at] == '\n' { 1 } else { 0 }
+  }
+
+  lf_count = text.bytes.count(byte => byte == '\n') - crlf_count
   if crlf_count > lf_count { :crlf } else if lf_count > crlf_count { :lf } else { none }
 }
 
