@@ -47,14 +47,33 @@ fn page_many_files() {
   running.quit()
 }
 
+fn page_texts(before: Str, after: Str, pager: Setting, expected: Str) {
+  save_image("v1", before)
+  save_image("v2", after)
+  page_through(pager, expected, 5s)
+}
+
+// Pages the two lists as lines, and again with the new text converted to CRLF.
 fn page_long_texts(before: [Int], after: [Int]) {
-  save_image("v1", before.map(number => "{number}\n").join(""))
-  save_image("v2", after.map(number => "{number}\n").join(""))
-  page_through("tail -n 1", "=== 1 path: 1 shown, 0 not shown ===", 5s)
+  old_text = before.map(number => "{number}\n").join("")
+  for ending in ["\n", "\r\n"] {
+    new_text = after.map(number => "{number}{ending}").join("")
+    page_texts(old_text, new_text, "tail -n 1", "=== 1 path: 1 shown, 0 not shown ===")
+  }
+}
+
+// The lines at each end go against the note, which takes the search in src/pairing.stet to its
+// limit.
+fn page_mixed_endings() {
+  (line, count) = ("x".repeat(50), line_count - 100)
+  before = "a\r\n".repeat(50) + "{line}\n".repeat(count) + "z\r\n".repeat(50)
+  after = "a\n".repeat(50) + "{line}\r\n".repeat(count) + "z\n".repeat(50)
+  page_texts(before, after, "grep unchanged", "(199894 unchanged lines)")
 }
 
 fn main() {
   page_many_files()
+  page_mixed_endings()
 
   numbers = List.filled_by(line_count, at => at + 1)
   page_long_texts(numbers, numbers.map(number => if number == 100_000 { 0 } else { number }))
