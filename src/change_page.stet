@@ -56,7 +56,7 @@ fn rows(before: Str, after: Str) -> Text {
 
   if before.is_empty() and after.is_empty() { return "(empty)\n" }
   if endings.conversion(before, after) is some(conversion) {
-    return conversion_note(conversion) + converted_rows(before, after, conversion)
+    return converted_rows(before, after, conversion)
   }
 
   compared = diff.lines(before, after, context_lines)
@@ -71,13 +71,23 @@ fn rows(before: Str, after: Str) -> Text {
 }
 
 fn conversion_note(conversion: Conversion) -> Text {
+  claim result.bytes == meaning.note(conversion.to is :crlf)
+  claim is_harmless(result)
+
   "(line endings changed from {conversion.from.label} to {conversion.to.label})\n"
 }
 
 fn converted_rows(before: Str, after: Str, conversion: Conversion) -> Text {
+  claim meaning.are_converted_rows(result, before, after, conversion.to is :crlf)
+  claim is_harmless(result)
+
   compared = converted.compare(before, after, conversion, context_lines)
-  var written = "", left_out = 0
-  for row in compared {
+  var written = conversion_note(conversion), left_out = 0
+  for at, row in compared {
+    invariant written.bytes
+      == meaning.note(conversion.to is :crlf) + meaning.up_to_last_run(compared[..at])
+    invariant left_out == meaning.last_run_size(compared[..at]) and is_harmless(written)
+
     if row.kind is :collapsed {
       left_out += 1
     } else {
@@ -92,6 +102,9 @@ fn converted_rows(before: Str, after: Str, conversion: Conversion) -> Text {
 
 // Stands for a run of so many lines that are left out.
 fn run_text(count: Int) -> Text {
+  claim result.bytes == meaning.run_layout(count)
+  claim is_harmless(result)
+
   if count == 0 { "" } else { "({counted(count, "unchanged line")})\n" }
 }
 
