@@ -52,6 +52,31 @@ A row has a mark, the line's old and new numbers, and the line. `-` marks a line
 old text, and `+` one that's only in the new. Unchanged lines are shown if they're within three lines
 of a marked one, and each run of the others is counted, as in `(12 unchanged lines)`.
 
+### When line endings change
+A newline with a carriage return just before it is CRLF, and any other is LF. If more than half of
+the old text's newlines are of one kind, and more than half of the new text's are of the other, the
+file has been converted. A note under its heading says so once, and stands for each line whose only
+change is that ending:
+
+```
+=== altered /f, from old layer 1 and new layer 1 ===
+(line endings changed from LF to CRLF)
+      1      1  a␍
+-     2         b
++            2  B␍
+      3      3  c␍
+      4      4  d␍
+      5      5  e␍
+(2 unchanged lines)
+      8      8  h
+(1 unchanged line)
+```
+
+Those lines count as unchanged, and are shown as the new text has them. A space or a tab at a line's
+end is still a change, and so is gaining or losing the last newline, or an ending that went the other
+way. A line that kept the old ending, as `h` did, is shown wherever it is, so you can rely on the note
+for every line that's only counted. Enter still shows both versions whole.
+
 ## Manifests
 A manifest is UTF-8 text that lists layers, lowest first. Blank lines, and lines that start with
 `#`, are ignored.
@@ -91,11 +116,13 @@ of Stet's libraries, and say nothing of a run that panics or runs out of memory.
 | The list | With no search, it has one row for each changed path, in byte order, rightly called added, removed or altered, and none for a path whose size and checksum match. Opening the cursor's row gives the two images' versions of its path. | Handling keys, and drawing the rows and the details, including how a path is written and a layer's number and name. |
 | Searching | It's given every changed path and may return them all, and the rows always belong to the current search. | Which paths match, that each is listed once, their order and their highlights. |
 | Both versions in the pager | What's handed over is the open path's old text and then its new one, each line numbered, whole and in order. Characters are replaced as described above, going by Stet's Unicode tables for which are unseen. Two different lines are never written the same, and no control character is left but tabs and newlines. | Reading a whole text back from its page, what the headings say, piping it to the pager, showing a valid text at all, refusing a blob that's binary or a link, and telling a damaged blob from a binary one. |
-| A path's changes | They compare the path's old text with its new one. Counting the runs that are left out, the rows that aren't `+` are exactly the old text and those that aren't `-` the new, so no changed line is unmarked. Each line number is true, each run's count is right, and each line is written as at Enter. | Working out the new text from the old one and the printed page, marking the fewest lines, putting `-` before `+`, which unchanged lines are shown, and what the headings say. |
+| A path's changes | They compare the path's old text with its new one. Unless the file has been converted, and counting the runs that are left out, the rows that aren't `+` are exactly the old text and those that aren't `-` the new, so no changed line is unmarked. Each line number is true, each run's count is right, and each line is written as at Enter. | Working out the new text from the old one and the printed page, marking the fewest lines, putting `-` before `+`, which unchanged lines are shown, and what the headings say. |
+| A converted file | The rows start with the note just when the file has been converted, and it names the right direction. A `-` row has its old line, a `+` row its new one, and an unchanged row its new one, which is the old one as it was or with the note's new ending. Each line that's only counted is just what the note implies, so the old text and the rows settle the new text. Numbers and counts are true. | Leaving converted lines unmarked at all, and all that's only tested for any path's changes. |
 | The page of changes | It has the open path, or else each of the list's rows once and in order, unless the work is stopped first. A row has its changes, or a notice if reading them failed. The last line is given the right counts. No control character is left but tabs and newlines. | The wording of the notices and the last line, piping it to the pager, stopping when the pager is quit and not before, and its time and memory. |
 
 **Checked on every call:** a text is read only if it has the manifest's size and checksum. The
-proofs about both pages rest on that check.
+proofs about both pages rest on that check. In a converted file, the search for unchanged lines isn't
+proved, so each pair that it finds is compared again, and the proof about those rows rests on that.
 
 **Also only tested:** keeping an image's control characters off the browser's own screen and out of
 error messages, and exit codes.
@@ -103,6 +130,7 @@ error messages, and exit codes.
 One test generates pairs of manifests, and compares the screen with a plain model that unpacks them.
 One script browses two images of 500,000 files, which take a second or two and 400 MB to open.
 Another refuses a binary of 200 MB, which takes 3 MB of memory, as measured by hand.
-A third pages 50,000 files of 1,000 lines, and pairs of texts of 200,000 lines. By hand, all of the
-50,000 took 17 seconds and 22 MB, and each pair under a second. A file's part of the page is held
-whole, so a text of 40 MB took 150 MB, and one of ten million empty lines 580 MB.
+A third pages 50,000 files of 1,000 lines, and pairs of texts of 200,000 lines, converted or not. By
+hand, all of the 50,000 took 17 seconds and 22 MB, and each pair under a second. A file's part of the
+page is held whole, so a text of 40 MB took 150 MB, and one of ten million empty lines 580 MB, or
+1.2 GB if they were all converted.

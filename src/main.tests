@@ -486,3 +486,11 @@ test "README.md has the example's page, and the example has every blob for it" {
   expect readme.contains("```\n{Exec.stdin_of(0)}```\n")
   expect Exec.stdin_of(0).ends_with("=== 6 paths: 5 shown, 1 not shown ===\n")
 }
+
+test "README.md has a true page for a converted file" {
+  save_image("v1", "first", "/f", "a\nb\nc\nd\ne\nf\ng\nh\ni\n")
+  save_image("v2", "second", "/f", "a\r\nB\r\nc\r\nd\r\ne\r\nf\r\ng\r\nh\ni\r\n")
+  browse_with([ctrl_r, "\n"])
+  entry = Exec.stdin_of(0).trim_suffix("\n=== 1 path: 1 shown, 0 not shown ===\n")
+  expect readme.contains("```\n{entry}```\n")
+}
