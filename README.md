@@ -109,23 +109,29 @@ SHA-256 in lower case. Only the files that you read need to be there.
 Run `stet prove --thorough`, and then `stet test --thorough --scripts`. The proofs rely on the claims
 of Stet's libraries, and say nothing of a run that panics or runs out of memory.
 
-| Part | Proved | Where the proof stops, and only tests go on |
+| Part | Proved | Only tested |
 |-|-|-|
-| Reading a manifest | If it's accepted, it has an `end` line with only blank lines and comments after it, and each layer has the name, files and markers that its lines give, with each path exactly as it's written, and nothing else. | Which manifests are accepted or refused, and at which line. That includes refusing a manifest at every byte where it could be cut, a second spelling of a path, and a line before the first layer. |
-| Flattening | A layer's file is never present if a higher layer has a deletion marker at or above it, or an opaque directory above it. A file that no higher layer hides is present, with its own size, checksum and layer, and nothing else is. A single layer flattens to exactly its own files. | Loading the two named files, as old and new. |
-| The list | With no search, it has one row for each changed path, in byte order, rightly called added, removed or altered, and none for a path whose size and checksum match. Opening the cursor's row gives the two images' versions of its path. | Handling keys, and drawing the rows and the details, including how a path is written and a layer's number and name. |
-| Searching | It's given every changed path and may return them all, and the rows always belong to the current search. | Which paths match, that each is listed once, their order and their highlights. |
-| Both versions in the pager | What's handed over is the open path's old text and then its new one, each line numbered, whole and in order. Characters are replaced as described above, going by Stet's Unicode tables for which are unseen. Two different lines are never written the same, and no control character is left but tabs and newlines. | Reading a whole text back from its page, what the headings say, piping it to the pager, showing a valid text at all, refusing a blob that's binary or a link, and telling a damaged blob from a binary one. |
-| A path's changes | They compare the path's old text with its new one. Unless the file has been converted, and counting the runs that are left out, the rows that aren't `+` are exactly the old text and those that aren't `-` the new, so no changed line is unmarked. Each line number is true, each run's count is right, and each line is written as at Enter. | Working out the new text from the old one and the printed page, marking the fewest lines, putting `-` before `+`, which unchanged lines are shown, and what the headings say. |
-| A converted file | The rows start with the note just when the file has been converted, and it names the right direction. A `-` row has its old line, a `+` row its new one, and an unchanged row its new one, which is the old one as it was or with the note's new ending. Each line that's only counted is just what the note implies, so the old text and the rows settle the new text. Numbers and counts are true. | Leaving converted lines unmarked at all, and all that's only tested for any path's changes. |
-| The page of changes | It has the open path, or else each of the list's rows once and in order, unless the work is stopped first. A row has its changes, or a notice if reading them failed. The last line is given the right counts. No control character is left but tabs and newlines. | The wording of the notices and the last line, piping it to the pager, stopping when the pager is quit and not before, and its time and memory. |
+| Reading a manifest | An accepted manifest has an `end` line, with only blank lines and comments after it. Each layer has just the name, files and markers that its lines give, and each path is kept as it's written. | Which manifests are refused, and at which line. That includes one that's cut short, a second spelling of a path, and a line before the first layer. |
+| Flattening | A layer's file is never present if a higher layer deletes it or a directory above it, or makes such a directory opaque. A file that no higher layer hides or replaces is present, with its own size, checksum and layer, and nothing else is. A single layer flattens to exactly its own files. | Loading the two named files, as old and new. |
+| The list | With no search, each changed path has one row, in byte order, and is rightly classed as added, removed or altered. A path whose size and checksum match has none. Opening a row gives the two images' versions of its path. | Drawing the rows and the details, including the word for the change, the path, and a layer's number and name. |
+| Searching | The rows are never left over from an earlier search. | That every matching path is listed, just once, and the order and highlights. |
+| Both versions, at Enter | The page has the open path's old text and then its new one, whole and in order, with each line numbered. | Reading a whole text back from the page. |
+| A path's changes | Its old text is compared with its new one. No changed line is unmarked, unless the file was converted (see the next row). Each row has the line that its numbers point to, and each count of unchanged lines is right. | Marking the fewest lines, putting `-` before `+`, which unchanged lines are shown, and reading the new text back from the printed page. |
+| A converted file | The note appears just when the file has been converted, and names the right direction. An unmarked line has changed at most to the note's new ending, and one that's only counted has that ending unless it has no newline. So the old text and the rows settle the new text. Lines, numbers and counts are true here too. | That converted lines are left unmarked, and all that's only tested for any path's changes. |
+| The page of changes | It takes the open path, or each of the list's rows once and in order, unless it's stopped. A path gets a notice in place of its rows only if reading it failed. The paths that are shown and not shown are counted rightly. | That a notice names its path and gives the reason, how the last line prints the counts, when the page stops, and its time and memory. |
+| Text in the pager | A text's characters are replaced as described above, going by Stet's Unicode tables for which are unseen. Two different lines are never written the same. No page has a control character other than tabs and newlines. | Keeping control characters off the browser's own screen, and out of error messages. |
 
-**Checked on every call:** a text is read only if it has the manifest's size and checksum. The
-proofs about both pages rest on that check. In a converted file, the search for unchanged lines isn't
-proved, so each pair that it finds is compared again, and the proof about those rows rests on that.
+**Checked on every call:** a text is shown only if it has the manifest's size and checksum. In a
+converted file, each line that's taken for unchanged is compared again. The proofs about the pages
+rest on these two checks.
 
-**Also only tested:** keeping an image's control characters off the browser's own screen and out of
-error messages, and exit codes.
+**Only tested, for every page:**
+- That a sound text is shown at all. The proofs would still hold if every file were refused.
+- Refusing a blob that's binary or a link, and telling a damaged blob from a binary one.
+- That each heading names the right path, version and layer.
+- That the page reaches the pager.
+
+What each key does, including which page it brings up, is only tested too, and so are exit codes.
 
 One test generates pairs of manifests, and compares the screen with a plain model that unpacks them.
 One script browses two images of 500,000 files, which take a second or two and 400 MB to open.
