@@ -50,3 +50,45 @@ README.md or NOTES.md names each of these gaps, or leaves it open. Each was seen
    the page, with the notice "it isn't text". The file is still listed.
 8. **With no pager, Ctrl-C does nothing to the details' page.** 200,000 lines printed for 35 more
    seconds on the slow terminal. NOTES.md promises a stop only for the list's page.
+
+## 2027-01-07, at 612aad7
+
+A second look at the same code, in places that the review above didn't go. One new bug was found.
+
+### What was tried
+All of it was with the built program, on a real terminal.
+- Moving through lists whose rows wrap to different heights, by pages and by arrows, and then
+  resizing or searching. Paging through details of 500 directories. Screens down to 20 by 8.
+- 500 generated pairs of layer stacks, with odd names and shuffled markers. A separate model that
+  unpacks them gave the same headings as the page. Manifests with odd sizes, blanks and endings.
+- A blob rewritten or replaced during 100 pages, which never showed the wrong text. A blob folder
+  that was made or replaced after the start, 50,000 missing blobs, and 20 names for a 200 MB binary.
+- Converted texts of 200,000 nearly identical lines, up to 80 MB, with some endings going against
+  the note, and a single line of 48 MB. The slowest took about a second.
+- The order and spelling of arguments, a linked manifest, and redirected input and output.
+- Closing the terminal in the list, the pager and the wait after it. Ctrl-D, Ctrl-\ and Ctrl-Z at
+  that wait, and a pager that leaves the terminal raw.
+- Searches with punctuation, Greek, Turkish, and Korean or Japanese in either Unicode form.
+
+### Bug: Page Down and Page Up skip changed paths when some rows wrap
+- **Input.** The old image is empty. The new one has the 20 files /etc/f01 to /etc/f20, and the 20
+  files f21.js to f40.js in
+  /srv/app/node_modules/@babel/plugin-transform-runtime/node_modules/semver/, whose rows take two
+  lines each. On a screen of 80 by 24, press Page Down until the list ends.
+- **Right answer.** Each of the 40 paths comes on screen, as it does when all 40 are short, or with
+  the Down key. A reviewer who has paged from top to bottom takes it that they've seen every change.
+  The project's own test is called "paging through a long list shows every changed path".
+- **What it did.** The list opened on f01 to f17, and the first press moved the cursor within them.
+  After the second, the screen began with the last line of f25.js and ran to f33.js. Seven paths,
+  /etc/f18 to f24.js, were never shown, and nothing said so. Page Up skips in the same way: with 20
+  long paths and then 20 short ones, it went from paths 24–40 to paths 8–15.
+- **It happens with ordinary paths.** With the 1,406 files of a Python 3.11 standard library added,
+  256 of which wrap, paging down never showed 55. Of 1,500 C headers it missed 19, and of 1,500
+  shared data files 43. The count in the title is right, and Ctrl-R's page doesn't depend on paging.
+
+### For the owner to decide
+The eight gaps above still stand. README.md names one more that could hurt a user.
+
+9. **Spaces vanish where a path wraps.** Take `/` and 67 `x`s, then no space, one or three, and then
+   ten `b`s. On 80 columns the three paths have identical rows, and the details of the two with
+   spaces are identical too. So a planted file can pass for another.
