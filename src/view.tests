@@ -228,6 +228,49 @@ test "paging through a long list shows every changed path" {
   expect seen.keys() == paths.map(path => "added {path}")
 }
 
+// Returns the lines of the list, without its border and its scrollbar.
+fn list_lines(frame: tui.Frame) -> List<Text> {
+  frame.text()
+    .lines()[5..frame.rows - 2]
+    .map(line => line.replace("│", "").replace("┃", "").trim_end())
+}
+
+// Returns as much as can be seen of each added path whose row starts on the screen.
+fn paths_in_view(frame: tui.Frame) -> List<Text> {
+  var paths = List<Text>()
+  for line in list_lines(frame) {
+    if line.starts_with("added") { paths.push("") }
+    if edit paths.last() is some(path) { path.add(line.trim_prefix("added").trim_start()) }
+  }
+
+  paths
+}
+
+const long_directory = "/srv/app/node_modules/@babel/plugin-transform-runtime/node_modules/semver"
+
+// Expects six presses of the key to reach the far end of a screen of 80 by 24, by way of every row.
+fn expect_paging_shows(paths: [Text], key: Str) {
+  var shown = browser_adding(paths.map(path => path[..]))
+  shown.session.resize((80, 24))
+  start = if key == page_up { down.repeat(paths.size) } else { Text() }
+  var seen = Set.of(paths_in_view(shown.press(start)))
+  for _ in 0..6 { seen.extend(paths_in_view(shown.press(key))) }
+  expect shown.app.selected == if key == page_up { 0 } else { paths.size - 1 }
+  expect paths.filter(path => not seen.has(path)) == []
+}
+
+test "Page Down skips nothing where short rows give way to long ones" {
+  short = List.filled_by(20, n => "/etc/f{(n + 1).zero_pad(2)}")
+  long = List.filled_by(20, n => "{long_directory}/f{n + 21}.js")
+  expect_paging_shows(short + long, page_down)
+}
+
+test "Page Up skips nothing where short rows give way to long ones" {
+  long = List.filled_by(20, n => "{long_directory}/f{(n + 1).zero_pad(2)}.js")
+  short = List.filled_by(20, n => "/var/f{n + 21}")
+  expect_paging_shows(long + short, page_up)
+}
+
 // Returns the dialog's lines, without the rows that show beside it.
 fn inside_dialog(frame: tui.Frame) -> List<Text> {
   var inside = List<Text>()
