@@ -1,4 +1,5 @@
 // A Session runs the view with no terminal.
+import random
 import ./manifest
 import ./reader { read_codes, to_the_eye }
 import ./samples {
@@ -235,16 +236,20 @@ fn list_lines(frame: tui.Frame) -> List<Text> {
     .map(line => line.replace("│", "").replace("┃", "").trim_end())
 }
 
-// Returns as much as can be seen of each added path whose row starts on the screen.
-fn paths_in_view(frame: tui.Frame) -> List<Text> {
-  var paths = List<Text>()
+// Returns as many lines as can be seen of each added path's row that starts on the screen.
+fn rows_in_view(frame: tui.Frame) -> List<List<Text>> {
+  var found = List<List<Text>>()
   for line in list_lines(frame) {
-    if line.starts_with("added") { paths.push("") }
-    if edit paths.last() is some(path) { path.add(line.trim_prefix("added").trim_start()) }
+    if line.starts_with("added") { found.push([]) }
+    if edit found.last() is some(row) and not line.is_empty() {
+      row.push(line.trim_prefix("added").trim_start())
+    }
   }
 
-  paths
+  found
 }
+
+fn paths_in_view(frame: tui.Frame) -> List<Text> { rows_in_view(frame).map(row => row.join("")) }
 
 const long_directory = "/srv/app/node_modules/@babel/plugin-transform-runtime/node_modules/semver"
 
@@ -269,6 +274,47 @@ test "Page Up skips nothing where short rows give way to long ones" {
   long = List.filled_by(20, n => "{long_directory}/f{(n + 1).zero_pad(2)}.js")
   short = List.filled_by(20, n => "/var/f{n + 21}")
   expect_paging_shows(long + short, page_up)
+}
+
+// Parts of a path that take up room, or let it wrap, in different ways.
+const fillers: List<Text> = ["xxxxxxxx", "/deeper", " a word", "日本語の", "\u{200b}"]
+
+// It draws from a seed, since generated lists are mostly too short to need a second page.
+test "paging from either end shows every row, a screenful at a time" (seed: Int) {
+  var rng = random.new(seed), paths: List<Text> = ["/00e"]
+  for _ in 0..4 {
+    // Neighbors are often equally tall, as the files of one directory are.
+    tail = fillers[rng.below(fillers.size)].repeat(rng.below(2) * rng.below(20))
+    for _ in 0..rng.below(15) { paths.push("/{paths.size.zero_pad(2)}{tail}") }
+  }
+
+  // A screen that's tall enough for the whole list says what each row has.
+  (width, height) = (20 + rng.below(100), 1 + rng.below(20))
+  var shown = browser_adding(paths.map(path => path[..]))
+  shown.session.resize(
+    (width, 8 + paths.sum(path => 2 + 2 * legible.path(path).size / (width - 12)))
+  )
+  whole = rows_in_view(shown.press(if rng.below(3) == 0 { "e" } else { "" }))
+  expect whole.size == shown.app.row_count()
+
+  shown.session.resize((width, height + 7))
+  for (key, end) in [(page_down, whole.size - 1), (page_up, 0)] {
+    var seen = Set.of(rows_in_view(shown.press("")))
+    while shown.app.selected != end {
+      from = shown.app.selected
+      seen.extend(rows_in_view(shown.press(key)))
+      to = shown.app.selected
+      expect (to - from).sign() == (end - from).sign()
+
+      // One row more would have made it a whole screenful.
+      if to != end {
+        passed = if to > from { whole[from + 1..=to + 1] } else { whole[to - 1..from] }
+        expect passed.sum(row => row.size) >= height
+      }
+    }
+
+    expect whole.filter(row => not seen.has(copy row.first_items(height))) == []
+  }
 }
 
 // Returns the dialog's lines, without the rows that show beside it.
