@@ -24,6 +24,8 @@
     can't be shown.
 11. The note on line endings appears only for a file that has been converted, and names the right
     direction. In every other file, lines are compared exactly, with their spaces and endings.
+12. Paging through the list never skips a path. From either end to the other, it shows all of each
+    row that fits in the list, and the start of any that doesn't.
 
 ## Other rules
 - A manifest is refused at its first mistake, with the line's number and exit code 1. Listing a
@@ -41,6 +43,8 @@
 - In a path, a character that's blank, unseen or a control shows as its code, such as `<U+200B>`.
   So does `<`. An ordinary space does only at the path's end.
 - A path that's too long for one line wraps, in the list as in the details.
+- Page Down and Page Up move the cursor by as many rows as take fewer lines than the list has, and
+  by at least one.
 - With no search, paths are in byte order. Changing the search moves the cursor to the first row.
 - A search ignores accents. Spaces divide it into words, which all have to match, in any order.
 - Layers are numbered from 1, lowest first. The details cut a long name after four lines. On a short

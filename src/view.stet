@@ -14,6 +14,10 @@ const matched_style = Style { color: :cyan, bold: true, underline: true }
 // A layer is often named by its whole RUN command. This leaves room for both versions in 24 rows.
 const max_name_rows = 4
 
+// What a row has beside its path. The scrollbar's column is kept even when it isn't drawn.
+const kind_columns = 9
+const scrollbar_columns = 1
+
 // This runs again after every key, so change the state only inside a handler.
 pub fn show(edit app: App) {
   if app.is_interrupted { ui.quit() }
@@ -72,16 +76,36 @@ fn change_list(edit app: App) {
   if app.changes.is_empty() { return ui.text("The two images have the same files.") }
   if app.row_count() == 0 { return ui.text("No changed path matches.") }
   query = fuzzy.query(app.query)
-  app.selected = ui.list("changes", app.row_count(), app.selected, takes_focus: false, row => {
-    change_row(app.change_at(row), query)
+  ui.with_size((columns, lines) => {
+    path_columns = max(columns - kind_columns - scrollbar_columns, 0)
+
+    // The list's own paging takes the rows ahead to be as tall as those in view, and so skips some.
+    if ui.is_pressed(:page_down) { turn_page(edit app, 1, path_columns, lines) }
+    if ui.is_pressed(:page_up) { turn_page(edit app, -1, path_columns, lines) }
+    app.selected = ui.list("changes", app.row_count(), app.selected, takes_focus: false, row => {
+      change_row(app.change_at(row), query)
+    })
   })
+}
+
+// Moves the cursor by at least one row, and by as many as take less than `lines`. The list keeps
+// the cursor in view, so each row that it passes is then on screen.
+fn turn_page(edit app: App, step: Int, path_columns: Size, lines: Size) {
+  var passed = 0
+  while 0 <= app.selected + step < app.row_count() {
+    path = app.change_at(app.selected + step).path
+    height = tui.wrap(highlighted(path, []), path_columns).size
+    if passed > 0 and passed + height >= lines { return }
+    passed += height
+    app.selected += step
+  }
 }
 
 // A long path wraps, since files in one deep directory differ only at the end.
 fn change_row(change: Change, query: fuzzy.Query) {
   (word, color) = kind(change.difference)
   ui.row(() => {
-    ui.label(word, style: Style { color }, width: :fixed(9))
+    ui.label(word, style: Style { color }, width: :fixed(kind_columns))
     ui.styled_text(highlighted(change.path, query.match_offsets(change.path)), width: :fill)
   })
 }
