@@ -83,6 +83,16 @@ test "a line after the end line is reported" {
   expect Log.lines == [`layerdiff: "v2", line 3: expected nothing after the end line`]
 }
 
+test "a name that ends in a carriage return can't hide a change" {
+  run_as_written()
+  line = each(file_line("/bin/ls", "a"), "delete /bin/ls", "# note")
+  io.save("v1", closed("layer L\n{file_line("/bin/ls", "a")}"))
+  io.save("v2", closed("layer L\n{file_line("/bin/ls", "b")}\nlayer M\n{line}\r"))
+  Stdin.after(1s, "\x1b")
+  expect main() == 1 and Stdout.out.is_empty()
+  expect Log.lines == [`layerdiff: "v2", line 4: expected this line to end as line 1 does`]
+}
+
 test "a missing manifest is reported" {
   run_as_written()
   io.remove("v1")

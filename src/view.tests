@@ -71,6 +71,15 @@ test "an end line alone is an image with no layers" {
   expect frame.text().contains("Old: v1 (0 layers)") and rows(frame) == ["added /a"]
 }
 
+test "a CRLF manifest can have a name that ends in a carriage return" {
+  lines = "layer L\n{file_line("/bin/ls", "b")}\nlayer M\n{file_line("/bin/ls\r", "a")}\n"
+  var shown = browser_of_manifests(
+    closed("layer L\n{file_line("/bin/ls", "a")}"),
+    lines.replace("\n", "\r\n") + each("end\r\n", "end"),
+  )
+  expect rows(shown.press("")) == ["altered /bin/ls", "added /bin/ls<U+000D>"]
+}
+
 // Returns a browser in which these paths have been added.
 fn browser_adding(paths: [Str]) -> Browser {
   browser("", "layer all\n" + paths.map(path => file_line(path, "")).join("\n"))
