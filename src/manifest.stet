@@ -32,6 +32,9 @@ pub fn parse(source: [u8]) -> List<Layer> {
     source.utf8() is some(text) and meaning.is_closed(text.lines())
   }
 
+  // Its lines all end alike, so the end of a name can't be taken for part of a line's ending.
+  claim if succeeds { meaning.has_one_ending(source) }
+
   if source.utf8() is some(text) { return parse_lines(text.lines()) }
   index = source.split('\n').list().find_where(line => line.utf8() is none)
     else panic("text is UTF-8 if each of its lines is")

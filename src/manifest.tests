@@ -71,6 +71,28 @@ test "any name is read as it's written" (text: Text) {
   expect_path_is_kept("[" + text.replace("/", "").replace("\n", "").replace("\r", ""))
 }
 
+type Returns = Size where it <= 2
+
+test "a name keeps its carriage returns, or else the manifest is refused" (
+  first: Returns,
+  others: List<Returns>,
+) {
+  var source = "{each("", "\u{feff}")}layer a{"\r".repeat(first)}\n", names = List<Text>()
+  for at, count in others {
+    source.add("delete /{at}{"\r".repeat(count)}\n")
+    names.push("/{at}{"\r".repeat(max(count - 1, 0))}")
+  }
+
+  odd = others.find_where(count => (count > 0) != (first > 0))
+  layers = parse(source + "end") catch invalid {
+    expect invalid.number - 2 == odd
+    expect "{invalid.problem.message}" == "expected this line to end as line 1 does"
+    return
+  }
+
+  expect odd is none and layers[0].deletions.keys() == names
+}
+
 test "a manifest with no mistake is read as the layers that it describes" (steps: List<Step>) {
   valid = without_mistakes(steps)
   expect parse(closed(write(valid))) == build(valid)

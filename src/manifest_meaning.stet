@@ -73,6 +73,15 @@ pub spec fn is_closed(lines: [Str]) -> Bool {
   }
 }
 
+// Whether a carriage return comes just before every newline, or before none.
+pub spec fn has_one_ending(source: [u8]) -> Bool {
+  any is_crlf: Bool {
+    every at, byte in source {
+      if byte == '\n' { is_crlf == (at > 0 and source[at - 1] == '\r') }
+    }
+  }
+}
+
 pub spec fn says_nothing(line: Str) -> Bool {
   line.is_blank() or line.trim_start().starts_with("#")
 }
