@@ -26,11 +26,14 @@
     direction. In every other file, lines are compared exactly, with their spaces and endings.
 12. Paging through the list never skips a path. From either end to the other, it shows all of each
     row that fits in the list, and the start of any that doesn't.
+13. A manifest that mixes line endings is refused.
 
 ## Other rules
 - A manifest is refused at its first mistake, with the line's number and exit code 1. Listing a
   file twice in one layer, or as both a file and a directory, is a mistake. A marker that matches
   nothing isn't, so a mistyped one silently deletes nothing.
+- A line with the wrong ending is refused for that, whatever else is wrong with it, unless it isn't
+  allowed after the `end` line at all.
 - A missing `end` line is reported one past the last line, or at line 1 of an empty file. The line
   needs no line ending, and can't be indented or have a space after it. Alone, it describes an
   image with no layers.

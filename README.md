@@ -92,13 +92,17 @@ A manifest is UTF-8 text that lists layers, lowest first. Blank lines, and lines
 A path starts with `/`, has no empty, `.` or `..` part, and runs to the end of its line, so it can
 have spaces.
 
+Every line must end as line 1 does, in LF or in CRLF, or the manifest is refused. That includes
+comments and blank lines, but not a last line with no newline. The two manifests may differ from each
+other. So a name that ends in a carriage return can be written only in a CRLF manifest, where its line
+ends in two of them.
+
 For the pager, put each file's contents in the `--blobs` folder (`./blobs` by default), named by its
 SHA-256 in lower case. Only the files that you read need to be there.
 
 ## Limits
 - Permissions, owners and links aren't compared, so a file that has only become setuid isn't listed.
-- Some names can't be written in a manifest: one that isn't UTF-8, or has a line break. A carriage
-  return at the end of a name is read as the line's ending, so that file is taken for another.
+- Some names can't be written in a manifest: one that isn't UTF-8, or has a newline.
 - Look-alike letters aren't marked, in a path or a text. A Cyrillic а passes for a Latin a, and the
   two ways to write é look the same. A space where a long path wraps can't be seen either.
 - A line that the pager wraps can imitate a heading.
@@ -111,7 +115,7 @@ of Stet's libraries, and say nothing of a run that panics or runs out of memory.
 
 | Part | Proved | Only tested |
 |-|-|-|
-| Reading a manifest | An accepted manifest has an `end` line, with only blank lines and comments after it. Each layer has just the name, files and markers that its lines give, and each path is kept as it's written. | Which manifests are refused, and at which line. That includes one that's cut short, a second spelling of a path, and a line before the first layer. |
+| Reading a manifest | An accepted manifest has an `end` line, with only blank lines and comments after it, and doesn't mix LF with CRLF. Each layer has just the name, files and markers that its lines give, and each path is kept as it's written. | Which manifests are refused, and at which line. That includes one that's cut short, a second spelling of a path, and a line before the first layer. |
 | Flattening | A layer's file is never present if a higher layer deletes it or a directory above it, or makes such a directory opaque. A file that no higher layer hides or replaces is present, with its own size, checksum and layer, and nothing else is. A single layer flattens to exactly its own files. | Loading the two named files, as old and new. |
 | The list | With no search, each changed path has one row, in byte order, and is rightly classed as added, removed or altered. A path whose size and checksum match has none. Opening a row gives the two images' versions of its path. | Drawing the rows and the details, including the word for the change, the path, and a layer's number and name. |
 | Searching | The rows are never left over from an earlier search. | That every matching path is listed, just once, and the order and highlights. |

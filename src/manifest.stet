@@ -5,6 +5,7 @@ import ./manifest_meaning as meaning
 
 pub table Problem    | message: LogLine {
   not_utf8           | "the line isn't UTF-8"
+  odd_ending         | "expected this line to end as line 1 does"
   unknown_word       | "expected a line that starts with layer, file, delete or opaque"
   no_name            | "expected layer NAME"
   no_layer           | "expected a layer line before this one"
@@ -35,8 +36,10 @@ pub fn parse(source: [u8]) -> List<Layer> {
   // Its lines all end alike, so the end of a name can't be taken for part of a line's ending.
   claim if succeeds { meaning.has_one_ending(source) }
 
-  if source.utf8() is some(text) { return parse_lines(text.lines()) }
-  index = source.split('\n').list().find_where(line => line.utf8() is none)
+  odd_ending = first_odd_ending(source)
+  if odd_ending is none and source.utf8() is some(text) { return parse_lines(text.lines()) }
+  not_utf8 = source.split('\n').list().find_where(line => line.utf8() is none)
+  index = [odd_ending, not_utf8].filter_map(found => found).min()
     else panic("text is UTF-8 if each of its lines is")
 
   // A mistake on an earlier line comes first, and so does this line's being after the end.
@@ -44,7 +47,22 @@ pub fn parse(source: [u8]) -> List<Layer> {
     if invalid.number <= index or invalid.problem is :after_end { fail invalid }
   }
 
-  fail InvalidLine { number: index + 1, problem: :not_utf8 }
+  problem: Problem = if index == odd_ending { :odd_ending } else { :not_utf8 }
+  fail InvalidLine { number: index + 1, problem }
+}
+
+// Returns the index of the first line that ends in LF where line 1 has CRLF, or the reverse.
+fn first_odd_ending(source: [u8]) -> Size? {
+  claim (result is none) == meaning.has_one_ending(source)
+
+  is_crlf = source.cut('\n').0.ends_with("\r")
+  for at, byte in source {
+    if byte == '\n' and source[..at].ends_with("\r") != is_crlf {
+      return source[..at].count(earlier => earlier == '\n')
+    }
+  }
+
+  none
 }
 
 fn parse_lines(lines: [Str]) -> List<Layer> {

@@ -168,6 +168,24 @@ test "a line that isn't UTF-8 doesn't hide an earlier mistake" {
   expect parse(source) fails InvalidLine { number: 2, problem: :unknown_word }
 }
 
+test "every line has to end as the first does, even a comment, a blank line or the end line" {
+  (usual, odd) = each(("\r\n", "\n"), ("\n", "\r\n"))
+  lines: List<Text> = ["layer L", "file 1 {sum} /bin/ls", "# note", "", "end", "", "# done"]
+  number = each(2..8)
+  source = lines[..number].join(usual) + odd + (lines[number..] + [Text()]).join(usual)
+  expect parse(source) fails InvalidLine { number, problem: :odd_ending }
+}
+
+test "a last line with no newline may follow either ending" {
+  ending = each("\n", "\r\n")
+  expect parse("layer L{ending}{each("end", "end{ending}# done", "end{ending}\r")}") succeeds
+}
+
+test "a line's ending is blamed for the mistake that it may have caused" {
+  line = each("delete /\r", "file 1 {sum} /a\r")
+  expect problem_in("file 1 {sum} /a\n{line}") == :odd_ending
+}
+
 // Lines that are right, lines that are wrong, and lines that are wrong after certain others.
 table Line     | text: Str {
   blank        | ""
@@ -182,6 +200,7 @@ table Line     | text: Str {
   bad_checksum | "file 1 x /b"
   bad_path     | "delete a"
   not_utf8     | "delete /caf"
+  crlf         | "# a note\r"
 }
 
 fn mistake_in(lines: [Line]) -> InvalidLine? {

@@ -379,7 +379,9 @@ test "the screen agrees with unpacking both manifests" (
 
 test "whatever a layer or a file is called, no control character is drawn" (text: Text) {
   name = "x" + text.replace("/", "").replace("\n", "")
-  var shown = browser("", "layer {name}\n{file_line("/{name}", "")}")
+
+  // Only CRLF lets the name end in a carriage return.
+  var shown = browser_of_manifests("end", "layer {name}\r\n{file_line("/{name}", "")}\r\nend")
   for keys in ["", "x", "\r"] {
     expect shown.press(keys).text().chars.all(char => char == '\n' or not char.is_unsafe_to_print())
   }
