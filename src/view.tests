@@ -430,6 +430,33 @@ test "a person can read a path exactly, from its row or its details" (pieces: Li
   expect read_path(top.trim_prefix(" ")) == path
 }
 
+// Returns the lines of the path in the details, which alone is bold.
+fn path_in_details(frame: tui.Frame) -> List<Text> {
+  frame.runs()
+    .map(
+      runs => runs.filter(run => run.style == Style { bold: true }).map(run => run.text).join("")
+    )
+    .map(line => Text(line.trim()))
+    .filter(line => not line.is_empty())
+}
+
+test "paths that differ only in their spaces look different, wherever they wrap" {
+  paths = ["", " ", "   "].map(gap => "/{"x".repeat(67)}{gap}{"b".repeat(10)}")
+  var shown = browser_adding(paths.map(path => path[..]) + ["/my file"])
+  shown.session.resize((each(40..=120), 24))
+  listed = rows_in_view(shown.press(""))
+  expect listed[0] == ["/my file"] and Set.of(listed).size == 4
+
+  var opened = List<List<Text>>()
+  for _ in listed {
+    opened.push(path_in_details(shown.press("\r")))
+    _ = shown.press(escape)
+    _ = shown.press(down)
+  }
+
+  expect opened[0] == ["/my file"] and Set.of(opened).size == 4
+}
+
 test "files in one deep directory can be told apart in the list" {
   directory = "/usr/local/lib/python3.11/site-packages/botocore/data/accessanalyzer/2019-11-01"
   var shown = browser_adding(["{directory}/paginators-1.json", "{directory}/service-2.json"])
