@@ -457,6 +457,41 @@ test "paths that differ only in their spaces look different, wherever they wrap"
   expect opened[0] == ["/my file"] and Set.of(opened).size == 4
 }
 
+// The reader can't see a space at either end of these lines.
+fn expect_path_is_read(path: Str, lines: [Text]) {
+  expect read_codes(lines.map(line => on_screen(line)).join("")) == path
+  if lines.size == 1 or not path.has(' ') { expect lines.join("") == legible.path(path) }
+}
+
+test "a person can read a path exactly, on any width of screen" (seed: Int) {
+  var rng = random.new(seed), path = "/a"
+  for _ in 0..rng.below(8) {
+    path.add("x".repeat(rng.below(20)) + " ".repeat(rng.below(4)))
+    path.add(Piece.all[rng.below(Piece.all.size)].text)
+  }
+
+  // From 14 columns up, the list has room for a wide letter.
+  var shown = browser_adding([path])
+  for _ in 0..8 {
+    shown.session.resize((14 + rng.below(110), 30 + 4 * path.size))
+    expect_path_is_read(path, rows_in_view(shown.press(""))[0])
+    expect_path_is_read(path, path_in_details(shown.press("\r")))
+    _ = shown.press(escape)
+  }
+}
+
+test "a path that just fits on one line keeps its spaces, and one letter more doesn't lose them" {
+  (keys, room) = each(("", 68), ("\r", 73))
+  extra = each(0, 1)
+  path = "/a  {"x".repeat(room + extra - 6)} b"
+  var shown = browser_adding([path])
+  shown.session.resize((80, each(12, 24)))  // The details scroll on the shorter screen.
+  frame = shown.press(keys)
+  lines = if keys.is_empty() { rows_in_view(frame)[0] } else { path_in_details(frame) }
+  expect_path_is_read(path, lines)
+  expect lines.size == 1 + extra
+}
+
 test "files in one deep directory can be told apart in the list" {
   directory = "/usr/local/lib/python3.11/site-packages/botocore/data/accessanalyzer/2019-11-01"
   var shown = browser_adding(["{directory}/paginators-1.json", "{directory}/service-2.json"])
