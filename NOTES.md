@@ -5,6 +5,9 @@
   endings would only count one that's far from a marked line. But it would then pass for a line that
   was converted, such as a `#!/bin/sh` that alone stayed LF, and that breaks rule 9. So it gets an
   unchanged row wherever it is. A file that's only just over half converted has many such rows.
+- Should a Korean vowel or final consonant that's part of no syllable show as its code? The screen
+  gives it no room, so `/bin/ls` followed by U+11A8 looks just like `/bin/ls`, in the list and the
+  details. It's left so because a path that fits on one line, or has no spaces, has to stay as it is.
 
 ## Rules that must always hold
 1. A path under a deletion marker or an opaque directory in a higher layer never shows as present.
@@ -27,6 +30,7 @@
 12. Paging through the list never skips a path. From either end to the other, it shows all of each
     row that fits in the list, and the start of any that doesn't.
 13. A manifest that mixes line endings is refused.
+14. Wrapping never makes two different paths look the same.
 
 ## Other rules
 - A manifest is refused at its first mistake, with the line's number and exit code 1. Listing a
@@ -44,8 +48,9 @@
 - Spaces at the end of a line are part of its path.
 - A manifest may be a pipe, as in `<(command)`, but not standard input, which is for the keys.
 - In a path, a character that's blank, unseen or a control shows as its code, such as `<U+200B>`.
-  So does `<`. An ordinary space does only at the path's end.
-- A path that's too long for one line wraps, in the list as in the details.
+  So does `<`. An ordinary space does only at the path's end, or in a path that wraps.
+- A path that's too long for one line wraps, in the list as in the details. Each goes by its own
+  width, so a path may keep its spaces in one and have their codes in the other.
 - Page Down and Page Up move the cursor by as many rows as take fewer lines than the list has, and
   by at least one.
 - With no search, paths are in byte order. Changing the search moves the cursor to the first row.
@@ -58,7 +63,7 @@
   called "not text" only if its blob has the manifest's size and checksum. A binary blob is never
   held in memory.
 - At Enter, the pager gets the old version and then the new, with numbered lines. Its headings write
-  a path as the list does, and a layer's name as a line of text is written.
+  a path as the list does when it fits on one line, and a layer's name as a line of text is written.
 - At Ctrl-R in the list, the page has the paths in the list's order, on screen or not. With no rows,
   nothing happens.
 - On that page, the fewest possible lines are marked whenever 200 or fewer would do, and in each run

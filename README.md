@@ -16,8 +16,9 @@ isn't listed, and one that a marker hides counts as removed.
 | Esc | Goes back, then clears the search, then quits. |
 
 A character in a path that you couldn't otherwise see shows as its code, as in `/bin/ls<U+0020>`.
-So does one in a text in the pager, as in `ad<U+200B>min`, but there tabs and ordinary spaces stay as
-they are, a carriage return is ␍, a real ␍ is `<U+240D>`, and `<` is `<U+003C>` only before `U+`.
+On screen, that includes every space in a path that's too long for one line.
+A text in the pager has such codes too, as in `ad<U+200B>min`, but there tabs and ordinary spaces stay
+as they are, a carriage return is ␍, a real ␍ is `<U+240D>`, and `<` is `<U+003C>` only before `U+`.
 
 ## The page of changes
 In the example's list, Ctrl-R gives this:
@@ -104,7 +105,8 @@ SHA-256 in lower case. Only the files that you read need to be there.
 - Permissions, owners and links aren't compared, so a file that has only become setuid isn't listed.
 - Some names can't be written in a manifest: one that isn't UTF-8, or has a newline.
 - Look-alike letters aren't marked, in a path or a text. A Cyrillic а passes for a Latin a, and the
-  two ways to write é look the same. A space where a long path wraps can't be seen either.
+  two ways to write é look the same. A Korean vowel or final consonant (U+1161 to U+11FF, U+D7B0 to
+  U+D7FB) that's part of no syllable may not be drawn at all.
 - A line that the pager wraps can imitate a heading.
 - Only a UTF-8 file whose blobs aren't links can be read in the pager. Latin-1 text can't.
 - Where more than 200 lines have to be marked, the page of changes may mark more than it needs to.

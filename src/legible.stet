@@ -7,16 +7,17 @@ import ./legible_meaning as meaning
 const braille_blank = '\u{2800}'
 
 // Writes each character that's blank, unseen or a control as its code, such as <U+200B>. A space
-// shows well enough, except at the end of the path.
-pub fn path(part: Str, is_end: Bool = true) -> Text {
+// shows well enough, except at the end of the path, or in a path that wraps, where any of them may
+// end a line.
+pub fn path(part: Str, is_end: Bool = true, wraps: Bool = false) -> Text {
   claim meaning.is_plain(result)
 
   var written = ""
   for (at, char) in unicode.char_indices(part) {
-    is_last_space = is_end and char == ' ' and at == part.size - 1
+    is_unseen_space = char == ' ' and (wraps or (is_end and at == part.size - 1))
 
     // With < as a code too, a name can't pass for one that has codes.
-    if is_last_space or char == '<' or not is_visible(char) {
+    if is_unseen_space or char == '<' or not is_visible(char) {
       written.add(code(char))
     } else {
       written.push_char(char)

@@ -127,7 +127,7 @@ test "Backspace widens the search, and Esc clears it before it quits" {
 }
 
 fn marked(path: Str, typed: Str) -> Text {
-  runs = highlighted(path, fuzzy.query(typed).match_offsets(path))
+  runs = highlighted(path, fuzzy.query(typed).match_offsets(path), 80)
   runs.map(run => if run.style == matched_style { "[{run.text}]" } else { run.text }).join("")
 }
 
@@ -140,8 +140,9 @@ test "the letters that matched stand out" {
 
 test "highlighting never changes a path" (path: Text, typed: Text) {
   query = fuzzy.query(each(typed, path, path.last_bytes(4)))
-  runs = highlighted(path, query.match_offsets(path))
-  expect runs.map(run => run.text).join("") == legible.path(path)
+  (columns, wraps) = each((10 * path.size, false), (0, true))
+  runs = highlighted(path, query.match_offsets(path), columns)
+  expect runs.map(run => run.text).join("") == legible.path(path, wraps: wraps)
 }
 
 test "a path can't send commands to the terminal, or turn its text around" {
@@ -288,6 +289,11 @@ test "Page Up skips nothing where short rows give way to long ones" {
 // Parts of a path that take up room, or let it wrap, in different ways.
 const fillers: List<Text> = ["xxxxxxxx", "/deeper", " a word", "日本語の", "\u{200b}"]
 
+// A row can't be taller than this, since any two of its lines are more than would fit on one.
+fn most_lines(path: Str, width: Int) -> Int {
+  2 + 2 * legible.path(path, wraps: true).size / (width - 12)
+}
+
 // It draws from a seed, since generated lists are mostly too short to need a second page.
 test "paging from either end shows every row, a screenful at a time" (seed: Int) {
   var rng = random.new(seed), paths: List<Text> = ["/00e"]
@@ -300,9 +306,7 @@ test "paging from either end shows every row, a screenful at a time" (seed: Int)
   // A screen that's tall enough for the whole list says what each row has.
   (width, height) = (20 + rng.below(100), 1 + rng.below(20))
   var shown = browser_adding(paths.map(path => path[..]))
-  shown.session.resize(
-    (width, 8 + paths.sum(path => 2 + 2 * legible.path(path).size / (width - 12)))
-  )
+  shown.session.resize((width, 8 + paths.sum(path => most_lines(path, width))))
   whole = rows_in_view(shown.press(if rng.below(3) == 0 { "e" } else { "" }))
   expect whole.size == shown.app.row_count()
 
@@ -473,7 +477,8 @@ test "a person can read a path exactly, on any width of screen" (seed: Int) {
   // From 14 columns up, the list has room for a wide letter.
   var shown = browser_adding([path])
   for _ in 0..8 {
-    shown.session.resize((14 + rng.below(110), 30 + 4 * path.size))
+    width = 14 + rng.below(110)
+    shown.session.resize((width, 12 + most_lines(path, width)))
     expect_path_is_read(path, rows_in_view(shown.press(""))[0])
     expect_path_is_read(path, path_in_details(shown.press("\r")))
     _ = shown.press(escape)
