@@ -4,8 +4,14 @@ import settings
 import tasks
 import extra/tui
 
-// `screen` is a terminal emulator, which the program's output is played on.
-pub type Running { child: exec.Child, screen: tui.Pane }
+pub type Running {
+  child: exec.Child,
+  // A terminal emulator, which the program's output is played on.
+  screen: tui.Pane,
+  // How long the terminal takes over each 1,000 bytes, and how many bytes it has taken in all.
+  pub delay: Duration = 0s,
+  pub readonly bytes_drawn: Int = 0,
+}
 
 // Starts the program on the manifests v1 and v2, in the working folder.
 pub fn start(pager: Setting) -> Running {
@@ -32,10 +38,17 @@ pub fn Running.shows(self, text: Str) -> Bool { @screen.frame(0).text().contains
 pub fn Running.press(edit self, keys: Str, expected: Str) {
   terminal = Exec.stream(@child, :input) else panic("it has no terminal")
   terminal.add(keys.bytes)
-  while not @shows(expected) {
-    output = tasks.limit_waits(30s, () => terminal.next()) catch _ { none }
-    _ = @screen.push(output else panic("it didn't show {expected}, but {@screen.frame(0).text()}"))
-  }
+  while not @shows(expected) { @draw_more(expected) }
+}
+
+// Draws the program's next output. `awaited` is for the message if there's none.
+pub fn Running.draw_more(edit self, awaited: Str) {
+  terminal = Exec.stream(@child, :input) else panic("it has no terminal")
+  output = (tasks.limit_waits(30s, () => terminal.next()) catch _ { none })
+    else panic("it didn't show {awaited}, but {@screen.frame(0).text()}")
+  _ = @screen.push(output)
+  @bytes_drawn += output.size
+  _ = tasks.sleep(@delay * output.size / 1000)
 }
 
 // Presses Esc, which has to end the program cleanly.

@@ -1,0 +1,54 @@
+// Stops each page of a long file with Ctrl-C, on a fast terminal and on a slow one.
+import codec
+import io
+import sha256
+import ./driver { Running }
+
+const slow_bytes_per_second = 400_000
+
+// Saves the file's blob, and returns its line in a manifest.
+fn stored_file(path: Str, text: Str) -> Text {
+  checksum = codec.hex(sha256.sha256(text))
+  io.make_folders("blobs")
+  io.save("blobs/{checksum}", text, durable: false)
+  "file {text.size} {checksum} {path}\n"
+}
+
+fn numbers_from(first: Int) -> Text { List.filled_by(200_000, n => "{first + n}\n").join("") }
+
+// Presses the key for a page, Ctrl-C after some 3,000 rows, and then Enter, which has to bring back
+// `home`.
+fn interrupt_page(edit running: Running, key: Str, home: Str) {
+  start = running.bytes_drawn
+  running.press(key, "")
+  while running.bytes_drawn < start + 66_000 { running.draw_more("the page") }
+
+  // Bytes are counted in place of time, so that a busy machine can't fail this.
+  pressed = running.bytes_drawn
+  running.press("\x03", "\nPress Enter to go back.")
+  late = running.bytes_drawn - pressed
+  if late > slow_bytes_per_second { panic("{late} bytes came after Ctrl-C") }
+  if running.shows("===") { panic("the page went on after Ctrl-C") }
+  running.press("\r", home)
+}
+
+fn main() {
+  io.save("v2", "layer L\n{stored_file("/a", numbers_from(1))}{stored_file("/b", "x")}end\n")
+  for delay in [1000s / slow_bytes_per_second, 0s] {
+    io.save("v1", "end\n")
+    var listed = driver.start("")
+    listed.delay = delay
+    listed.press("", "escape quit")
+    interrupt_page(edit listed, "\x12", "escape quit")
+    listed.quit()
+
+    io.save("v1", "layer L\n{stored_file("/a", numbers_from(200_001))}end\n")
+    var opened = driver.start("")
+    opened.delay = delay
+    opened.press("", "escape quit")
+    opened.press("\r", "read both versions")
+    for key in ["\x12", "\r"] { interrupt_page(edit opened, key, "read both versions") }
+    opened.press("\x1b", "escape quit")
+    opened.quit()
+  }
+}
