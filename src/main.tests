@@ -1,9 +1,12 @@
 // These tests run the real main on a fake terminal. Time is simulated, so waiting takes no time.
 import codec
 import exec { FakeExec, FakeStreams, Script, Scripts }
+import random
 import sha256
+import sim
 import sockets { FakeSignals }
 import system { FakeDisk, FakeEnv, FakeLog, FakeStdin, FakeStdout }
+import tasks
 import unix { FakeProcess, FakeTerminal }
 import ./samples { closed, file_line, new_lines, old_lines }
 
@@ -503,4 +506,55 @@ test "README.md has a true page for a converted file" {
   browse_with([ctrl_r, "\n"])
   entry = Exec.stdin_of(0).trim_suffix("\n=== 1 path: 1 shown, 0 not shown ===\n")
   expect readme.contains("```\n{entry}```\n")
+}
+
+// Makes the fake terminal take time over what it's sent, so that Ctrl-C can come in the middle.
+type SlowStdout {}
+
+const time_per_byte = 2us
+
+SlowStdout is Stdout {
+  fn write(self, data: [u8]) { Stdout.write(data) }
+
+  fn flush(self) -> Stdout.flush { Stdout.flush() }
+
+  fn write_unbuffered(self, data: [u8], _more_ms: Int) -> Stdout.write_unbuffered {
+    Stdout.write(data)
+    _ = tasks.sleep(time_per_byte * data.size)
+    :done
+  }
+}
+
+// Opens a path or doesn't, presses the key for a page after two seconds, goes back and quits.
+// Returns the page, from its first heading to the prompt's own line.
+fn printed_page(open: Str, key: Str) -> Text {
+  keys = [open, key, "\n", "\x1b".repeat(open.size), "\x1b"]
+  for index, typed in keys { Stdin.after(1s * (index + 1), typed) }
+  with Stdout = SlowStdout {} { expect main() == 0 }
+
+  out = replace(edit Stdout.out, [])
+  start = out.find_bytes("=== ") else panic("there's no page")
+  end = out.find_bytes("\nPress Enter to go back.") else panic("there's no prompt")
+  out[start..end].utf8() else panic("a letter was cut in two")
+}
+
+test "with no pager, Ctrl-C stops any page at once, wherever it has got to" (seed: Int) {
+  run_as_written()
+  sim.set_max_delay(0ms)  // Ctrl-C is aimed at a byte of the page by its time.
+  Env.vars["PAGER"] = ""
+  var rng = random.new(seed)
+  (open, key) = each(("", ctrl_r), ("\r", ctrl_r), ("\r", "\r"))
+
+  // The text has many short lines, or a few that are too long to wait for.
+  length = each(1 + rng.below(80), 10_000 + rng.below(10_000))
+  text = "{["x", "é", "本"][rng.below(3)].repeat(length)}\n".repeat(1 + 20_000 / (length + 17))
+  save_image("v1", "first", "/a", "old\n")
+  io.save("v2", closed("layer second\n{stored_file("/a", text)}\n{stored_file("/b", "x")}"))
+  whole = printed_page(open, key)
+
+  seen = 1000 + rng.below(whole.size - 2000)
+  Signals.after(2s + time_per_byte * seen, :int)
+  stopped = printed_page(open, key)
+  expect whole.starts_with(stopped) and stopped.size <= seen + 8192
+  if length <= 80 { expect stopped.ends_with("\n") }
 }
