@@ -83,5 +83,6 @@
 - If the pager fails, the screen that started it says so. In the list, that notice stays until the
   search changes, a path is opened or the pager runs again.
 - Esc quits with exit code 0, and Ctrl-C with 130. While the pager runs, Ctrl-C goes to the pager.
-  If `PAGER` is empty or `TERM` is `dumb`, a page is just printed, and Ctrl-C stops the list's page
-  as quitting a pager would.
+  If `PAGER` is empty or `TERM` is `dumb`, a page is just printed, and Ctrl-C stops any of the three
+  within about a second, at the end of a row unless that's over 4,096 bytes. The wait for Enter
+  follows on a line of its own, and Ctrl-C there quits.

@@ -14,6 +14,7 @@ isn't listed, and one that a marker hides counts as removed.
 | Enter | Opens a path, to show which layer of each image supplies it. On an altered text file, Enter again shows both versions in `$PAGER`, or in `less`. |
 | Ctrl-R | Shows the lines that changed in the pager: those of the open path, or in the list those of every path that the search leaves. |
 | Esc | Goes back, then clears the search, then quits. |
+| Ctrl-C | Quits. With `PAGER` empty, a page is just printed, and Ctrl-C stops it instead. |
 
 A character in a path that you couldn't otherwise see shows as its code, as in `/bin/ls<U+0020>`.
 On screen, that includes every space in a path that's too long for one line.

@@ -18,6 +18,9 @@ import ./page
 // How long a page or the wait for Enter has to end after Ctrl-C.
 const time_to_stop = 5s
 
+// Even a slow terminal takes this many bytes in well under a second.
+const max_piece_size = 4096
+
 type NotShown { notice: Text }
 type Reply = go_back | interrupted
 
@@ -93,20 +96,8 @@ fn show_opened_changes(app: App, blob_folder: Path, screen: terminal.Screen) -> 
 }
 
 fn show_listed_changes(app: App, blob_folder: Path, screen: terminal.Screen) -> Reply {
-  stream_to_pager(screen, add => {
-    if has_pager() { return write_listed_changes(app, blob_folder, add) }
-
-    // The page goes straight to the terminal, maybe for minutes, and there's no pager to quit.
-    _ = sockets.until_signal(
-      [:int],
-      time_to_stop,
-      () => write_listed_changes(app, blob_folder, add),
-    )
-  })
+  stream_to_pager(screen, add => write_listed_changes(app, blob_folder, add))
 }
-
-// `user.any_pager` goes by the same rule, but doesn't say which way it went.
-fn has_pager() -> Bool { Env.get("PAGER") != "" and Env.get("TERM") != "dumb" }
 
 // The page can be far larger than memory, so each path is sent before the next is read.
 fn write_listed_changes(app: App, blob_folder: Path, add: fn([u8]) fails error.Error) {
@@ -196,12 +187,35 @@ fn stream_to_pager(
   write: fn(fn([u8]) fails error.Error) fails error.Error,
 ) -> Reply {
   screen.release_while(() => {
-    user.any_pager(write)
+    if has_pager() { user.any_pager(write) } else { print_until_interrupted(write) }
 
     // A pager may print a short text and exit at once, and the screen would then cover it.
     wait_for_enter()
   }) catch e {
     fail NotShown { notice: "The pager failed: {e}" }
+  }
+}
+
+// This is the rule that `user.any_pager` goes by, but what that prints can't be stopped.
+fn has_pager() -> Bool { Env.get("PAGER") != "" and Env.get("TERM") != "dumb" }
+
+// The page goes straight to the terminal, maybe for minutes, and there's no pager to quit.
+fn print_until_interrupted(write: fn(fn([u8]) fails error.Error) fails error.Error) {
+  _ = sockets.until_signal([:int], time_to_stop, () => write(text => print_in_pieces(text)))
+}
+
+// Ctrl-C is noticed between pieces, so each ends with a row, or else with a whole letter.
+fn print_in_pieces(text: [u8]) {
+  var rest = text
+  while not rest.is_empty() and not is_stopped() {
+    most = rest.first_items(max_piece_size).trim_partial_char()
+    size = if most.find_last('\n') is some(at) { at + 1 } else { most.size }
+    io.write_stdout(rest[..size]) catch e {
+      if e.reason is :canceled { return }
+      fail error.other("{e}")
+    }
+
+    rest = rest[size..]
   }
 }
 
