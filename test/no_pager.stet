@@ -2,6 +2,7 @@
 import codec
 import io
 import sha256
+import tasks
 import ./driver { Running }
 
 const slow_bytes_per_second = 400_000
@@ -32,6 +33,25 @@ fn interrupt_page(edit running: Running, key: Str, home: Str) {
   running.press("\r", home)
 }
 
+// These two texts take several seconds to compare, so Ctrl-C comes before the first row.
+fn interrupt_comparison() {
+  lines = List.filled_by(4_000_000, n => "{n}\n")
+  io.save("v1", "layer L\n{stored_file("/a", lines.join(""))}end\n")
+  io.save("v2", "layer L\n{stored_file("/a", lines.reversed().join(""))}end\n")
+  var running = driver.start("")
+  running.press("", "escape quit")
+  running.press("\x12", "")
+  while running.shows("escape quit") { running.draw_more("the shell's screen") }
+  _ = tasks.sleep(700ms)
+
+  pressed = Clock.monotonic()
+  running.press("\x03", "\nPress Enter to go back.")
+  taken = Clock.monotonic() - pressed
+  if taken > 1.5s { panic("the comparison took {taken} to stop") }
+  running.press("\r", "escape quit")
+  running.quit()
+}
+
 fn main() {
   io.save("v2", "layer L\n{stored_file("/a", numbers_from(1))}{stored_file("/b", "x")}end\n")
   for delay in [1000s / slow_bytes_per_second, 0s] {
@@ -51,4 +71,6 @@ fn main() {
     opened.press("\x1b", "escape quit")
     opened.quit()
   }
+
+  interrupt_comparison()
 }
