@@ -109,6 +109,8 @@ SHA-256 in lower case. Only the files that you read need to be there.
   two ways to write é look the same. A Korean vowel or final consonant (U+1161 to U+11FF, U+D7B0 to
   U+D7FB) that's part of no syllable may not be drawn at all.
 - A line that the pager wraps can imitate a heading.
+- From the details, Ctrl-C is heard only once the page has begun. For a text of millions of lines,
+  that takes some seconds.
 - Only a UTF-8 file whose blobs aren't links can be read in the pager. Latin-1 text can't.
 - Where more than 200 lines have to be marked, the page of changes may mark more than it needs to.
 
@@ -125,7 +127,7 @@ of Stet's libraries, and say nothing of a run that panics or runs out of memory.
 | Both versions, at Enter | The page has the open path's old text and then its new one, whole and in order, with each line numbered. | Reading a whole text back from the page. |
 | A path's changes | Its old text is compared with its new one. No changed line is unmarked, unless the file was converted (see the next row). Each row has the line that its numbers point to, and each count of unchanged lines is right. | Marking the fewest lines, putting `-` before `+`, which unchanged lines are shown, and reading the new text back from the printed page. |
 | A converted file | The note appears just when the file has been converted, and names the right direction. An unmarked line has changed at most to the note's new ending, and one that's only counted has that ending unless it has no newline. So the old text and the rows settle the new text. Lines, numbers and counts are true here too. | That converted lines are left unmarked, and all that's only tested for any path's changes. |
-| The page of changes | It takes the open path, or each of the list's rows once and in order, unless it's stopped. A path gets a notice in place of its rows only if reading it failed. The paths that are shown and not shown are counted rightly. | That a notice names its path and gives the reason, how the last line prints the counts, when the page stops, and its time and memory. |
+| The page of changes | It takes the open path, or each of the list's rows once and in order, unless it's stopped. A path gets a notice in place of its rows only if reading or comparing it failed. The paths that are shown and not shown are counted rightly. | That a notice names its path and gives the reason, how the last line prints the counts, when the page stops, and its time and memory. |
 | Text in the pager | A text's characters are replaced as described above, going by Stet's Unicode tables for which are unseen. Two different lines are never written the same. No page has a control character other than tabs and newlines. | Keeping control characters off the browser's own screen, and out of error messages. |
 
 **Checked on every call:** a text is shown only if it has the manifest's size and checksum. In a

@@ -1,4 +1,5 @@
 // Shows a file's two versions, or the lines that changed, in the user's pager.
+import cores
 import error
 import io
 import sha256
@@ -152,7 +153,7 @@ spec fn is_latest_entry(text: Str, change: Change) -> Bool {
 fn read_entry(change: Change, blob_folder: Path) -> Text {
   // What's compared is the path's old text and its new one, as the manifests describe them.
   claim if succeeds {
-    last change_page.entry(compared, before, after) returned entry
+    last compare(compared, before, after) returned entry
       and result == entry
       and compared == change
       and is_text_of(before, change.before())
@@ -161,7 +162,16 @@ fn read_entry(change: Change, blob_folder: Path) -> Text {
 
   before = if change.before() is some(was) { read_version("old", was, blob_folder) } else { Text() }
   after = if change.after() is some(now) { read_version("new", now, blob_folder) } else { Text() }
-  change_page.entry(change, before, after)
+  compare(change, before, after)
+}
+
+// Texts of millions of lines take seconds, so this is done where a stop can cut it short.
+fn compare(change: Change, before: Str, after: Str) -> Text {
+  claim if succeeds { result == change_page.entry(change, before, after) }
+  claim if succeeds { page.is_harmless(result) }
+
+  cores.compute(() => change_page.entry(change, before, after))
+    else fail NotShown { notice: "The comparison was stopped" }
 }
 
 spec fn is_text_of(text: Str, version: Version?) -> Bool {
