@@ -96,6 +96,14 @@ test "a name that ends in a carriage return can't hide a change" {
   expect Log.lines == [`layerdiff: "v2", line 4: expected this line to end as line 1 does`]
 }
 
+test "the advice for a mistyped end line has the word end" {
+  run_as_written()
+  io.save("v2", "layer L\n{each("END", "end ", "remove /a")}\n")
+  expect main() == 1 and Stdout.out.is_empty()
+  advice = "expected just the word end, or a line that starts with layer, file, delete or opaque"
+  expect Log.lines == ["layerdiff: \"v2\", line 2: {advice}"]
+}
+
 test "a missing manifest is reported" {
   run_as_written()
   io.remove("v1")
