@@ -146,6 +146,16 @@ test "the end line is exactly end" {
   expect parse("layer x\n{line}\n") fails InvalidLine { number: 2, problem: :unknown_word }
 }
 
+const readme: [u8] = embed "../README.md"
+
+test "the advice for an unknown line names each kind of line that README.md does" {
+  (_, some(rest)) = readme.cut_bytes("| Line | Meaning |\n|-|-|\n") else panic("there's no table")
+  rows = rest.cut_bytes("\n\n").0.utf8_lossy()
+  words = rows.lines().map(row => row.trim_prefix("| `").cut('`').0.cut(' ').0)
+  advice = "{Problem.unknown_word.message}".replace(",", "")
+  expect words.size >= 5 and words.filter(word => not advice.words().has(word)) == []
+}
+
 test "only blank lines and comments may follow the end line" {
   start = "layer x\nend\n\n \t\n  # layer y\n"
   expect parse(start) == [Layer { name: "x" }]
