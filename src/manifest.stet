@@ -6,7 +6,7 @@ import ./manifest_meaning as meaning
 pub table Problem    | message: LogLine {
   not_utf8           | "the line isn't UTF-8"
   odd_ending         | "expected this line to end as line 1 does"
-  unknown_word       | "expected a line that starts with layer, file, delete or opaque"
+  unknown_word       | "expected just the word end, or a line that starts with layer, file, delete or opaque"
   no_name            | "expected layer NAME"
   no_layer           | "expected a layer line before this one"
   incomplete_file    | "expected file SIZE CHECKSUM PATH"
