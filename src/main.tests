@@ -566,3 +566,15 @@ test "with no pager, Ctrl-C stops any page at once, wherever it has got to" (see
   expect whole.starts_with(stopped) and stopped.size <= seen + 8192
   if length <= 80 { expect stopped.ends_with("\n") }
 }
+
+test "with no pager, Ctrl-C stops the details' page while its blobs are being read" {
+  run_as_written()
+  Env.vars["PAGER"] = ""
+  store_blobs()
+  Stdin.after(1s, "motd\r")
+  Stdin.after(2s, each(ctrl_r, "\r"))
+  Stdin.after(2s + 1ms * each(6..10), "\x03")  // Each call of the fake disk takes 2 ms.
+  for index, key in ["\n", "\x1b", "\x1b", "\x1b"] { Stdin.after(1s * (index + 3), key) }
+  expect main() == 0 and Stdout.out.contains("\nPress Enter to go back.")
+  expect not Stdout.out.contains("===") and not Stdout.out.contains("stopped")
+}

@@ -33,22 +33,32 @@ fn interrupt_page(edit running: Running, key: Str, home: Str) {
   running.press("\r", home)
 }
 
-// These two texts take several seconds to compare, so Ctrl-C comes before the first row.
-fn interrupt_comparison() {
+// Presses the key for a page, and Ctrl-C while the page is still being made.
+fn interrupt_early(edit running: Running, key: Str, home: Str) {
+  running.press(key, "")
+  _ = tasks.sleep(400ms)
+  pressed = Clock.monotonic()
+  running.press("\x03", "")
+  while not running.shows("\nPress Enter to go back.") {
+    running.draw_more("the prompt")
+    if Clock.monotonic() - pressed > 1.5s { panic("the page didn't stop") }
+  }
+
+  running.press("\r", home)
+}
+
+// These two texts take seconds to compare, or even to number.
+fn interrupt_before_the_first_row() {
   lines = List.filled_by(4_000_000, n => "{n}\n")
   io.save("v1", "layer L\n{stored_file("/a", lines.join(""))}end\n")
   io.save("v2", "layer L\n{stored_file("/a", lines.reversed().join(""))}end\n")
   var running = driver.start("")
+  running.delay = 1000s / slow_bytes_per_second
   running.press("", "escape quit")
-  running.press("\x12", "")
-  while running.shows("escape quit") { running.draw_more("the shell's screen") }
-  _ = tasks.sleep(700ms)
-
-  pressed = Clock.monotonic()
-  running.press("\x03", "\nPress Enter to go back.")
-  taken = Clock.monotonic() - pressed
-  if taken > 1.5s { panic("the comparison took {taken} to stop") }
-  running.press("\r", "escape quit")
+  interrupt_early(edit running, "\x12", "escape quit")
+  running.press("\r", "read both versions")
+  for key in ["\x12", "\r"] { interrupt_early(edit running, key, "read both versions") }
+  running.press("\x1b", "escape quit")
   running.quit()
 }
 
@@ -72,5 +82,5 @@ fn main() {
     opened.quit()
   }
 
-  interrupt_comparison()
+  interrupt_before_the_first_row()
 }
