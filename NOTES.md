@@ -85,4 +85,5 @@
 - Esc quits with exit code 0, and Ctrl-C with 130. While the pager runs, Ctrl-C goes to the pager.
   If `PAGER` is empty or `TERM` is `dumb`, a page is just printed, and Ctrl-C stops any of the three
   within about a second, at the end of a row unless that's over 4,096 bytes. The wait for Enter
-  follows on a line of its own, and Ctrl-C there quits.
+  follows on a line of its own, and Ctrl-C there quits. Other keys are dropped while the details'
+  page is being made.

@@ -109,8 +109,6 @@ SHA-256 in lower case. Only the files that you read need to be there.
   two ways to write é look the same. A Korean vowel or final consonant (U+1161 to U+11FF, U+D7B0 to
   U+D7FB) that's part of no syllable may not be drawn at all.
 - A line that the pager wraps can imitate a heading.
-- From the details, Ctrl-C is heard only once the page has begun. For a text of millions of lines,
-  that takes some seconds.
 - Only a UTF-8 file whose blobs aren't links can be read in the pager. Latin-1 text can't.
 - Where more than 200 lines have to be marked, the page of changes may mark more than it needs to.
 

@@ -22,6 +22,8 @@ const time_to_stop = 5s
 // Even a slow terminal takes this many bytes in well under a second.
 const max_piece_size = 4096
 
+const ctrl_c: u8 = 3
+
 type NotShown { notice: Text }
 type Reply = go_back | interrupted
 
@@ -60,9 +62,13 @@ fn show_both_versions(app: App, blob_folder: Path, screen: terminal.Screen) -> R
 
   some(change) = app.opened else panic("the pager is offered only for an open change")
   :altered(before, after) = change.difference else panic("the pager needs two versions")
-  old_section = read_section("old", app.before, change.path, before, blob_folder)
-  new_section = read_section("new", app.after, change.path, after, blob_folder)
-  run_pager("{old_section}\n{new_section}", screen)
+  made = unless_interrupted(() => {
+    old_section = read_section("old", app.before, change.path, before, blob_folder)
+    new_section = read_section("new", app.after, change.path, after, blob_folder)
+    "{old_section}\n{new_section}"
+  })
+
+  run_pager(made else return skip_page(screen), screen)
 }
 
 // Whether this is the page of a text that has this size and checksum.
@@ -78,7 +84,8 @@ fn read_section(side: Str, image: Image, path: Str, version: Version, blob_folde
   claim if succeeds { shows(result, version.content) and page.is_harmless(result) }
 
   text = read_version(side, version, blob_folder)
-  page.section(page.heading(side, path, image.supplier(version)), text)
+  heading = page.heading(side, path, image.supplier(version))
+  cores.compute(() => page.section(heading, text)) else fail stopped()
 }
 
 fn show_opened_changes(app: App, blob_folder: Path, screen: terminal.Screen) -> Reply {
@@ -93,7 +100,34 @@ fn show_opened_changes(app: App, blob_folder: Path, screen: terminal.Screen) -> 
   }
 
   some(change) = app.opened else panic("the pager is offered only for an open change")
-  run_pager(read_entry(change, blob_folder) + change_page.total(1, 0), screen)
+  entry = unless_interrupted(() => read_entry(change, blob_folder)) else return skip_page(screen)
+  run_pager(entry + change_page.total(1, 0), screen)
+}
+
+// The details make their page before the terminal is released, in case they only have a notice to
+// give. Ctrl-C is then still a key. With no pager, this returns none if it's pressed.
+fn unless_interrupted(make: fn() -> Text fails NotShown) -> Text? {
+  if has_pager() { return make() }
+  tasks.cancel_when(() => unless_stopped(make), () => wait_for_ctrl_c())
+}
+
+// A stop cancels the reads, which mustn't be blamed on the blobs.
+fn unless_stopped(make: fn() -> Text fails NotShown) -> Text? {
+  text = make() catch failure {
+    if is_stopped() { return none }
+    fail failure
+  }
+
+  if is_stopped() { none } else { text }
+}
+
+// A read fails when the page is ready and this is canceled, or if the terminal has gone.
+fn wait_for_ctrl_c() {
+  while (io.read_stdin_chunk() catch _ { none }) is some(keys) and not keys.has(ctrl_c) {}
+}
+
+fn skip_page(screen: terminal.Screen) -> Reply {
+  leave_screen(screen, () => {})
 }
 
 fn show_listed_changes(app: App, blob_folder: Path, screen: terminal.Screen) -> Reply {
@@ -141,6 +175,8 @@ fn write_listed_changes(app: App, blob_folder: Path, add: fn([u8]) fails error.E
 
 fn is_stopped() -> Bool { not tasks.yield_now() }
 
+fn stopped() -> NotShown { NotShown { notice: "The page was stopped" } }
+
 // Whether the text was just made for this change, with its rows or, if the read failed, a notice.
 spec fn is_latest_entry(text: Str, change: Change) -> Bool {
   (last read_entry(read, _) returned entry and read == change and text == entry)
@@ -170,8 +206,7 @@ fn compare(change: Change, before: Str, after: Str) -> Text {
   claim if succeeds { result == change_page.entry(change, before, after) }
   claim if succeeds { page.is_harmless(result) }
 
-  cores.compute(() => change_page.entry(change, before, after))
-    else fail NotShown { notice: "The comparison was stopped" }
+  cores.compute(() => change_page.entry(change, before, after)) else fail stopped()
 }
 
 spec fn is_text_of(text: Str, version: Version?) -> Bool {
@@ -196,8 +231,14 @@ fn stream_to_pager(
   screen: terminal.Screen,
   write: fn(fn([u8]) fails error.Error) fails error.Error,
 ) -> Reply {
-  screen.release_while(() => {
+  leave_screen(screen, () => {
     if has_pager() { user.any_pager(write) } else { print_until_interrupted(write) }
+  })
+}
+
+fn leave_screen(screen: terminal.Screen, show: fn() fails error.Error) -> Reply {
+  screen.release_while(() => {
+    show()
 
     // A pager may print a short text and exit at once, and the screen would then cover it.
     wait_for_enter()
