@@ -1,10 +1,6 @@
 # Notes
 
 ## Open questions about the spec
-- Is it right to show each line that kept the old ending in a converted file? The ticket on line
-  endings would only count one that's far from a marked line. But it would then pass for a line that
-  was converted, such as a `#!/bin/sh` that alone stayed LF, and that breaks rule 9. So it gets an
-  unchanged row wherever it is. A file that's only just over half converted has many such rows.
 - Should a Korean vowel or final consonant that's part of no syllable show as its code? The screen
   gives it no room, so `/bin/ls` followed by U+11A8 looks just like `/bin/ls`, in the list and the
   details. It's left so because a path that fits on one line, or has no spaces, has to stay as it is.

@@ -17,7 +17,8 @@ isn't listed, and one that a marker hides counts as removed.
 | Ctrl-C | Quits. With `PAGER` empty, a page is just printed, and Ctrl-C stops it instead. |
 
 A character in a path that you couldn't otherwise see shows as its code, as in `/bin/ls<U+0020>`.
-On screen, that includes every space in a path that's too long for one line.
+In the list and the details, so does every space in a path that's too long for one line.
+
 A text in the pager has such codes too, as in `ad<U+200B>min`, but there tabs and ordinary spaces stay
 as they are, a carriage return is ␍, a real ␍ is `<U+240D>`, and `<` is `<U+003C>` only before `U+`.
 
@@ -120,7 +121,7 @@ of Stet's libraries, and say nothing of a run that panics or runs out of memory.
 |-|-|-|
 | Reading a manifest | An accepted manifest has an `end` line, with only blank lines and comments after it, and doesn't mix LF with CRLF. Each layer has just the name, files and markers that its lines give, and each path is kept as it's written. | Which manifests are refused, and at which line. That includes one that's cut short, a second spelling of a path, and a line before the first layer. |
 | Flattening | A layer's file is never present if a higher layer deletes it or a directory above it, or makes such a directory opaque. A file that no higher layer hides or replaces is present, with its own size, checksum and layer, and nothing else is. A single layer flattens to exactly its own files. | Loading the two named files, as old and new. |
-| The list | With no search, each changed path has one row, in byte order, and is rightly classed as added, removed or altered. A path whose size and checksum match has none. Opening a row gives the two images' versions of its path. | Drawing the rows and the details, including the word for the change, the path, and a layer's number and name. |
+| The list | With no search, each changed path has one row, in byte order, and is rightly classed as added, removed or altered. A path whose size and checksum match has none. Opening a row gives the two images' versions of its path. | Drawing the rows and the details, including the word for the change, the path, and a layer's number and name. That paging skips no path, and that a wrapped path can be read exactly. |
 | Searching | The rows are never left over from an earlier search. | That every matching path is listed, just once, and the order and highlights. |
 | Both versions, at Enter | The page has the open path's old text and then its new one, whole and in order, with each line numbered. | Reading a whole text back from the page. |
 | A path's changes | Its old text is compared with its new one. No changed line is unmarked, unless the file was converted (see the next row). Each row has the line that its numbers point to, and each count of unchanged lines is right. | Marking the fewest lines, putting `-` before `+`, which unchanged lines are shown, and reading the new text back from the printed page. |
@@ -136,7 +137,7 @@ rest on these two checks.
 - That a sound text is shown at all. The proofs would still hold if every file were refused.
 - Refusing a blob that's binary or a link, and telling a damaged blob from a binary one.
 - That each heading names the right path, version and layer.
-- That the page reaches the pager.
+- That the page reaches the pager, and that Ctrl-C stops it if there's none.
 
 What each key does, including which page it brings up, is only tested too, and so are exit codes.
 
@@ -147,3 +148,4 @@ A third pages 50,000 files of 1,000 lines, and pairs of texts of 200,000 lines, 
 hand, all of the 50,000 took 17 seconds and 22 MB, and each pair under a second. A file's part of the
 page is held whole, so a text of 40 MB took 150 MB, and one of ten million empty lines 580 MB, or
 1.2 GB if they were all converted.
+A fourth presses Ctrl-C in each page with no pager, on a fast terminal and a slow one.
