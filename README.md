@@ -109,6 +109,7 @@ SHA-256 in lower case. Only the files that you read need to be there.
 - Look-alike letters aren't marked, in a path or a text. A Cyrillic а passes for a Latin a, and the
   two ways to write é look the same. A Korean vowel or final consonant (U+1161 to U+11FF, U+D7B0 to
   U+D7FB) that's part of no syllable may not be drawn at all.
+- A row that's taller than the list shows only its start. The details scroll through all of its path.
 - A line that the pager wraps can imitate a heading.
 - Only a UTF-8 file whose blobs aren't links can be read in the pager. Latin-1 text can't.
 - Where more than 200 lines have to be marked, the page of changes may mark more than it needs to.
