@@ -14,7 +14,7 @@ isn't listed, and one that a marker hides counts as removed.
 | Enter | Opens a path, to show which layer of each image supplies it. On an altered text file, Enter again shows both versions in `$PAGER`, or in `less`. |
 | Ctrl-R | Shows the lines that changed in the pager: those of the open path, or in the list those of every path that the search leaves. |
 | Esc | Goes back, then clears the search, then quits. |
-| Ctrl-C | Quits. With `PAGER` empty, a page is just printed, and Ctrl-C stops it instead. |
+| Ctrl-C | Quits. If `PAGER` is empty or `TERM` is `dumb`, a page is just printed, and Ctrl-C stops it instead. |
 
 A character in a path that you couldn't otherwise see shows as its code, as in `/bin/ls<U+0020>`.
 In the list and the details, so does every space in a path that's too long for one line.
@@ -93,7 +93,7 @@ A manifest is UTF-8 text that lists layers, lowest first. Blank lines, and lines
 | `end` | Closes the manifest, which is refused without it, since it may be cut short. Only blank lines and comments may follow. |
 
 A path starts with `/`, has no empty, `.` or `..` part, and runs to the end of its line, so it can
-have spaces.
+have spaces, even at its end.
 
 Every line must end as line 1 does, in LF or in CRLF, or the manifest is refused. That includes
 comments and blank lines, but not a last line with no newline. The two manifests may differ from each
