@@ -1,14 +1,13 @@
 import file_details
 import system { FakeDisk }
+import /test/images { blob_path, save_blob }
 
 with Fs, Disk, FileInfo, FileControl = FakeDisk.new()
 
 // Describes `described`, and saves `stored` under its checksum.
 fn store(described: [u8], stored: [u8]) -> Content {
-  checksum = sha256.sha256(described)
-  io.make_folders("blobs")
-  io.save("blobs/{codec.hex(checksum)}", stored)
-  Content { size: described.size, checksum }
+  save_blob(described, stored)
+  Content { size: described.size, checksum: sha256.sha256(described) }
 }
 
 test "a text is found by its checksum" {
@@ -35,7 +34,7 @@ test "a missing blob or folder is reported" {
 
 test "a blob that's a link is refused, even if it leads to the right text" {
   content = store("safe", "safe")
-  blob: Path = "blobs/{codec.hex(content.checksum)}"
+  blob = blob_path("safe")
   (moved_to, target): (Path, Path) = each(("blobs/other", "other"), ("other", "/here/other"))
   io.rename(blob, moved_to)
   file_details.make_symlink(target, blob)

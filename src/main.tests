@@ -8,7 +8,8 @@ import sockets { FakeSignals }
 import system { FakeDisk, FakeEnv, FakeLog, FakeStdin, FakeStdout }
 import tasks
 import unix { FakeProcess, FakeTerminal }
-import ./samples { closed, file_line, new_lines, old_lines }
+import /test/images { closed, file_line, save_blob, save_image, stored_file }
+import ./samples { new_lines, old_lines }
 
 fn disk_with_images() -> FakeDisk {
   var disk = FakeDisk.new()
@@ -112,9 +113,8 @@ test "a missing manifest is reported" {
 
 // Stores the two versions of /etc/motd, the new one as `stored`.
 fn store_blobs(stored: Str = "Welcome\n") {
-  io.make_folders("blobs")
-  io.save("blobs/{codec.hex(sha256.sha256("Hello\n"))}", "Hello\n")
-  io.save("blobs/{codec.hex(sha256.sha256("Welcome\n"))}", stored)
+  save_blob("Hello\n")
+  save_blob("Welcome\n", stored: stored.bytes)
 }
 
 // Opens the best match, asks for the pager, types each of `keys` and then presses Ctrl-C.
@@ -156,9 +156,9 @@ test "no pager starts if a blob has been tampered with" {
 }
 
 test "a text whose blob has been filled with zeros isn't passed over as binary" {
-  save_image("v1", "first", "/f", "a=1\n")
-  save_image("v2", "second", "/f", "a=2\n")
-  io.save("blobs/{codec.hex(sha256.sha256("a=2\n"))}", "\0\0\0\0")
+  save_image("v1", "first", ["/f"], "a=1\n")
+  save_image("v2", "second", ["/f"], "a=2\n")
+  save_blob("a=2\n", stored: "\0\0\0\0".bytes)
   ask_for_pager(search: "f")
   expect not Stdout.out.contains("it isn't text") and Exec.calls.is_empty()
   expect Stdout.out.contains("Can't show the new version: its blob doesn't match the manifest")
@@ -176,8 +176,7 @@ test "--blobs names the folder that the texts are read from" {
 test "no pager starts if either version isn't text" {
   (side, manifest_path): (Str, Path) = each(("old", "v1"), ("new", "v2"))
   store_blobs()
-  io.save("blobs/{codec.hex(sha256.sha256("ELF\0"))}", "ELF\0")
-  io.save(manifest_path, "layer base\n{file_line("/etc/motd", "ELF\0")}\nend\n")
+  save_image(manifest_path, "base", ["/etc/motd"], "ELF\0")
   ask_for_pager()
   expect Stdout.out.contains("Can't show the {side} version: it isn't text")
   expect Exec.calls.is_empty()
@@ -188,17 +187,10 @@ test "it needs two manifests" {
   expect main() == 2 and Stdout.out.is_empty()
 }
 
-// Saves an image of one layer that has one file, along with the file's blob.
-fn save_image(manifest_path: Path, layer_name: Str, path: Str, text: Str) {
-  io.make_folders("blobs")
-  io.save("blobs/{codec.hex(sha256.sha256(text))}", text)
-  io.save(manifest_path, "layer {layer_name}\n{file_line(path, text)}\nend\n")
-}
-
 test "the pager's input is all of the old text and then all of the new" {
   Exec.register("sh", Script { steps: [:read_to_end] })
-  save_image("v1", "first", "/etc/motd", " Hello \r\n")
-  save_image("v2", "second", "/etc/motd", "Welcome \n".repeat(9999))
+  save_image("v1", "first", ["/etc/motd"], " Hello \r\n")
+  save_image("v2", "second", ["/etc/motd"], "Welcome \n".repeat(9999))
   ask_for_pager(["\n"])
 
   var expected = "=== old /etc/motd, from layer 1 of 1: first ===\n     1   Hello ␍\n\n"
@@ -209,16 +201,16 @@ test "the pager's input is all of the old text and then all of the new" {
 
 test "the pager's headings show a path's unseen characters" {
   Env.vars["PAGER"] = ""
-  save_image("v1", "first", "/motd\u{200b}", "Hello")
-  save_image("v2", "second", "/motd\u{200b}", "Welcome")
+  save_image("v1", "first", ["/motd\u{200b}"], "Hello")
+  save_image("v2", "second", ["/motd\u{200b}"], "Welcome")
   ask_for_pager(["\n"])
   expect Stdout.out.contains("=== {each("old", "new")} /motd<U+200B>, from layer 1")
 }
 
 test "two texts that differ only in what's hard to see look different in the pager" {
   Exec.register("sh", Script { steps: [:read_to_end] })
-  save_image("v1", "RUN a<b\x07", "/m\u{200b}", "a\x01\nb\r\nadmin\n")
-  save_image("v2", "second", "/m\u{200b}", "a\x1b\nb␍\nad\u{200b}min\n")
+  save_image("v1", "RUN a<b\x07", ["/m\u{200b}"], "a\x01\nb\r\nadmin\n")
+  save_image("v2", "second", ["/m\u{200b}"], "a\x1b\nb␍\nad\u{200b}min\n")
   ask_for_pager(["\n"], search: "m")
   expect Exec.stdin_of(0) == """
     === old /m<U+200B>, from layer 1 of 1: RUN a<b<U+0007> ===
@@ -250,8 +242,8 @@ fn each_control() -> Str {
 test "no name or text in an image reaches the terminal as a command" {
   command = "{each_control()}§"
   Env.vars["PAGER"] = ""
-  save_image("v1", "old{command}", "/motd{command}", "Hello{command}")
-  save_image("v2", "new{command}", "/motd{command}", "Welcome{command}")
+  save_image("v1", "old{command}", ["/motd{command}"], "Hello{command}")
+  save_image("v2", "new{command}", ["/motd{command}"], "Welcome{command}")
   ask_for_pager(["\n"])
   has_shown_details = Stdout.out.contains(codec.hex(sha256.sha256("Welcome{command}")))
   expect has_shown_details and Stdout.out.contains("1  Welcome")
@@ -278,8 +270,8 @@ fn browse_with(keys: [Str], pager_script: Script = Script { steps: [:read_to_end
 }
 
 test "Ctrl-R shows the lines that changed, and Enter still shows them all" {
-  save_image("v1", "first", "/f", "a\nb\nc\nd\ne\nf\ng\nh\ni\nj\nk\nl\n")
-  save_image("v2", "second", "/f", "a\nb\nc\nd\ne\nF\ng\nh\ni\nj\nk\nl\n")
+  save_image("v1", "first", ["/f"], "a\nb\nc\nd\ne\nf\ng\nh\ni\nj\nk\nl\n")
+  save_image("v2", "second", ["/f"], "a\nb\nc\nd\ne\nF\ng\nh\ni\nj\nk\nl\n")
   browse_with([ctrl_r, "\n", "\r", ctrl_r, "\n", "\r", "\n"])
   expect Exec.stdin_of(1) == Exec.stdin_of(0)
   expect Exec.stdin_of(0) == """
@@ -303,8 +295,8 @@ test "Ctrl-R shows the lines that changed, and Enter still shows them all" {
 
 test "a file in which only the endings changed is altered and shown, and Enter has every line" {
   text = "a\nb\nc\nd\ne\nf\ng\nh\ni\nj\nk\nl\n"
-  save_image("v1", "first", "/f", text)
-  save_image("v2", "second", "/f", text.replace("\n", "\r\n"))
+  save_image("v1", "first", ["/f"], text)
+  save_image("v2", "second", ["/f"], text.replace("\n", "\r\n"))
   browse_with([ctrl_r, "\n", "\r", ctrl_r, "\n", "\r", "\n"])
   expect Exec.stdin_of(1) == Exec.stdin_of(0)
   expect Exec.stdin_of(0) == """
@@ -328,7 +320,7 @@ test "a file in which only the endings changed is altered and shown, and Enter h
 
 test "an added file with CRLF gets no note" {
   io.save("v1", "layer first\nend\n")
-  save_image("v2", "second", "/f", "a\r\nB\r\n")
+  save_image("v2", "second", ["/f"], "a\r\nB\r\n")
   browse_with([each("", "\r"), ctrl_r, "\n"])
   expect Exec.stdin_of(0) == """
     === added /f, from new layer 1 ===
@@ -338,13 +330,6 @@ test "an added file with CRLF gets no note" {
     === 1 path: 1 shown, 0 not shown ===
 
     """
-}
-
-// Saves the file's blob, and returns its line in a manifest.
-fn stored_file(path: Str, text: Str) -> Text {
-  io.make_folders("blobs")
-  io.save("blobs/{codec.hex(sha256.sha256(text))}", text)
-  file_line(path, text)
 }
 
 // The new image alters a binary, adds /etc/job and an empty /lock, and removes /etc/motd.
@@ -370,9 +355,7 @@ const job_entry = "=== added /etc/job, from new layer 2 ===\n+            1  run
 const motd_entry = "=== removed /etc/motd, from old layer 1 ===\n-     1         hi\n\n"
 const lock_entry = "=== added /lock, from new layer 2 ===\n(empty)\n\n"
 
-fn tamper_with_job() {
-  io.save("blobs/{codec.hex(sha256.sha256("run\n"))}", "fun\n")
-}
+fn tamper_with_job() { save_blob("run\n", stored: "fun\n".bytes) }
 
 test "an added or a removed file can be read from its details" {
   (row, entry): (Int, Str) = each((1, job_entry), (2, motd_entry), (3, lock_entry))
@@ -438,8 +421,7 @@ test "a blob that has been tampered with is left off the page" {
 test "the page is in the order of the rows, and has those that are off the screen" {
   others = List.filled_by(60, n => "/bin/remote-shutdown{n.zero_pad(2)}")
   io.save("v1", "end")
-  lines = (others + ["/etc/motd", "/lock"]).map(path => stored_file(path, ""))
-  io.save("v2", closed("layer all\n{lines.join("\n")}"))
+  save_image("v2", "all", others + ["/etc/motd", "/lock"], "")
   browse_with(["motd", ctrl_r, "\n"])
 
   best_first: List<Text> = ["/etc/motd"]
@@ -461,8 +443,8 @@ test "a missing blob's notice takes one line, whatever its folder is called" {
 test "nothing on the page of changes reaches the terminal as a command" {
   command = "{each_control()}§"
   Env.vars["PAGER"] = ""
-  save_image("v1", "old{command}", "/motd{command}", "Hello{command}")
-  save_image("v2", "new{command}", "/motd{command}", "Welcome{command}")
+  save_image("v1", "old{command}", ["/motd{command}"], "Hello{command}")
+  save_image("v2", "new{command}", ["/motd{command}"], "Welcome{command}")
   browse_with([each("", "\r"), ctrl_r, "\n"])
   expect Stdout.out.contains("+            1  Welcome") and not Stdout.out.contains(command)
 }
@@ -483,10 +465,9 @@ test "Ctrl-C at the wait after the list's page quits" {
 
 test "quitting the pager early stops the work, and isn't a failure" {
   text = "a line\n".repeat(1000)
-  _ = stored_file("/", text)
-  lines = List.filled_by(500, n => file_line("/{n}", text))
+  paths = List.filled_by(500, n => "/{n}")
   io.save("v1", "end")
-  io.save("v2", closed("layer all\n{lines.join("\n")}"))
+  save_image("v2", "all", paths, text)
   browse_with([ctrl_r, "\n"], Script { steps: [:read_until("\n")] })
   expect Stdout.out.contains("Press Enter to go back.") and not Stdout.out.contains("failed")
   expect Exec.stdin_of(0).starts_with("=== added /0, from new layer 1 ===\n")
@@ -509,8 +490,8 @@ test "README.md has the example's page, and the example has every blob for it" {
 }
 
 test "README.md has a true page for a converted file" {
-  save_image("v1", "first", "/f", "a\nb\nc\nd\ne\nf\ng\nh\ni\n")
-  save_image("v2", "second", "/f", "a\r\nB\r\nc\r\nd\r\ne\r\nf\r\ng\r\nh\ni\r\n")
+  save_image("v1", "first", ["/f"], "a\nb\nc\nd\ne\nf\ng\nh\ni\n")
+  save_image("v2", "second", ["/f"], "a\r\nB\r\nc\r\nd\r\ne\r\nf\r\ng\r\nh\ni\r\n")
   browse_with([ctrl_r, "\n"])
   entry = Exec.stdin_of(0).trim_suffix("\n=== 1 path: 1 shown, 0 not shown ===\n")
   expect readme.contains("```\n{entry}```\n")
@@ -556,7 +537,7 @@ test "with no pager, Ctrl-C stops any page at once, wherever it has got to" (see
   // The text has many short lines, or a few that are too long to wait for.
   length = each(1 + rng.below(80), 10_000 + rng.below(10_000))
   text = "{["x", "é", "本"][rng.below(3)].repeat(length)}\n".repeat(1 + 20_000 / (length + 17))
-  save_image("v1", "first", "/a", "old\n")
+  save_image("v1", "first", ["/a"], "old\n")
   io.save("v2", closed("layer second\n{stored_file("/a", text)}\n{stored_file("/b", "x")}"))
   whole = printed_page(open, key)
 

@@ -1,4 +1,5 @@
-import ./samples { Step, build, closed, content, without_mistakes, write }
+import /test/images { closed }
+import ./samples { Step, build, content, without_mistakes, write }
 
 const sum = "ab".repeat(32)
 

@@ -1,6 +1,5 @@
 // Builds layers and manifests for tests.
-import codec
-import sha256
+import /test/images { file_line }
 import ./layers { Content, Files, Layer, Version }
 
 // Returns a content whose size and checksum are chosen separately.
@@ -70,9 +69,6 @@ pub fn unpack(layers: [Layer]) -> Files {
   disk
 }
 
-// Returns the manifest that has these lines, and then its end line.
-pub fn closed(lines: Str) -> Text { "{lines}\nend\n" }
-
 // Returns the lines that describe `build(steps)`: a first one, and then one for each step.
 pub fn write(steps: [Step]) -> Text {
   lines: List<Text> = steps.map(step => match step {
@@ -108,11 +104,6 @@ pub fn without_mistakes(steps: [Step]) -> List<Step> {
   }
 
   kept
-}
-
-// Returns the manifest's line for a file that holds this text.
-pub fn file_line(path: Str, text: Str) -> Text {
-  "file {text.size} {codec.hex(sha256.sha256(text))} {path}"
 }
 
 pub fn old_lines() -> Text {

@@ -1,10 +1,9 @@
 // A Session runs the view with no terminal.
 import random
+import /test/images { closed, file_line }
 import ./manifest
 import ./reader { read_codes, to_the_eye }
-import ./samples {
-  Place, Step, build, closed, file_line, new_lines, old_lines, unpack, without_mistakes, write,
-}
+import ./samples { Place, Step, build, new_lines, old_lines, unpack, without_mistakes, write }
 
 const down = "\x1b[B"
 const up = "\x1b[A"

@@ -1,20 +1,10 @@
 // Pages the changes of 50,000 files, and those of two texts of 200,000 lines.
-import codec
 import io
 import random
-import sha256
 import ./driver
+import ./images { save_image }
 
 const line_count = 200_000
-
-// Saves an image in which each of `file_count` files has this text.
-fn save_image(manifest: Path, text: Str, file_count: Size = 1) {
-  checksum = codec.hex(sha256.sha256(text))
-  io.make_folders("blobs")
-  io.save("blobs/{checksum}", text, durable: false)
-  files = List.filled_by(file_count, n => "file {text.size} {checksum} /f{n.zero_pad(5)}\n")
-  io.save(manifest, "layer base\n{files.join("")}end\n", durable: false)
-}
 
 // Presses Ctrl-R in the list. The pager has to print `expected` and end in time, with no failure.
 fn page_through(pager: Setting, expected: Str, limit: Duration) {
@@ -33,7 +23,8 @@ fn page_through(pager: Setting, expected: Str, limit: Duration) {
 
 fn page_many_files() {
   io.save("v1", "layer base\nend\n")
-  save_image("v2", "{"x".repeat(50)}\n".repeat(1000), 50_000)
+  paths = List.filled_by(50_000, n => "/f{n.zero_pad(5)}")
+  save_image("v2", "base", paths, "{"x".repeat(50)}\n".repeat(1000))
   page_through("head -n 1", "=== added /f00000, from new layer 1 ===", 1s)
   page_through("head -n 5000000 | wc -l", "5000000", 30s)
 
@@ -48,8 +39,8 @@ fn page_many_files() {
 }
 
 fn page_texts(before: Str, after: Str, pager: Setting, expected: Str) {
-  save_image("v1", before)
-  save_image("v2", after)
+  save_image("v1", "base", ["/f"], before)
+  save_image("v2", "base", ["/f"], after)
   page_through(pager, expected, 5s)
 }
 

@@ -1,19 +1,10 @@
 // Stops each page of a long file with Ctrl-C, on a fast terminal and on a slow one.
-import codec
 import io
-import sha256
 import tasks
 import ./driver { Running }
+import ./images { closed, save_image, stored_file }
 
 const slow_bytes_per_second = 400_000
-
-// Saves the file's blob, and returns its line in a manifest.
-fn stored_file(path: Str, text: Str) -> Text {
-  checksum = codec.hex(sha256.sha256(text))
-  io.make_folders("blobs")
-  io.save("blobs/{checksum}", text, durable: false)
-  "file {text.size} {checksum} {path}\n"
-}
 
 fn numbers_from(first: Int) -> Text { List.filled_by(200_000, n => "{first + n}\n").join("") }
 
@@ -50,8 +41,8 @@ fn interrupt_early(edit running: Running, key: Str, home: Str) {
 // These two texts take seconds to compare, or even to number.
 fn interrupt_before_the_first_row() {
   lines = List.filled_by(4_000_000, n => "{n}\n")
-  io.save("v1", "layer L\n{stored_file("/a", lines.join(""))}end\n")
-  io.save("v2", "layer L\n{stored_file("/a", lines.reversed().join(""))}end\n")
+  save_image("v1", "L", ["/a"], lines.join(""))
+  save_image("v2", "L", ["/a"], lines.reversed().join(""))
   var running = driver.start("")
   running.delay = 1000s / slow_bytes_per_second
   running.press("", "escape quit")
@@ -63,7 +54,7 @@ fn interrupt_before_the_first_row() {
 }
 
 fn main() {
-  io.save("v2", "layer L\n{stored_file("/a", numbers_from(1))}{stored_file("/b", "x")}end\n")
+  io.save("v2", closed("layer L\n{stored_file("/a", numbers_from(1))}\n{stored_file("/b", "x")}"))
   for delay in [1000s / slow_bytes_per_second, 0s] {
     io.save("v1", "end\n")
     var listed = driver.start("")
@@ -72,7 +63,7 @@ fn main() {
     interrupt_page(edit listed, "\x12", "escape quit")
     listed.quit()
 
-    io.save("v1", "layer L\n{stored_file("/a", numbers_from(200_001))}end\n")
+    save_image("v1", "L", ["/a"], numbers_from(200_001))
     var opened = driver.start("")
     opened.delay = delay
     opened.press("", "escape quit")

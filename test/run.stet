@@ -1,15 +1,7 @@
 // Takes the built program through a review, with a real child process as its pager.
-import codec
 import io
-import sha256
 import ./driver { Running }
-
-fn save_image(manifest: Path, motd: Str) {
-  checksum = codec.hex(sha256.sha256(motd))
-  io.make_folders("blobs")
-  io.save("blobs/{checksum}", motd)
-  io.save(manifest, "layer base\nfile {motd.size} {checksum} /etc/motd\nend\n")
-}
+import ./images { blob_path, closed, file_line, save_image }
 
 fn open_motd(pager: Setting) -> Running {
   var running = driver.start(pager)
@@ -41,10 +33,9 @@ fn interrupt_at_each_step() {
 }
 
 fn refuse_a_large_binary() {
-  size = 200_000_000
-  checksum = codec.hex(sha256.sha256("\0".repeat(size)))
-  io.open_to_write("blobs/{checksum}").resize(size)  // These zeros take up no room on the disk.
-  io.save("v2", "layer base\nfile {size} {checksum} /etc/motd\nend\n")
+  zeros = "\0".repeat(200_000_000)
+  io.open_to_write(blob_path(zeros)).resize(zeros.size)  // This takes up no room on the disk.
+  io.save("v2", closed("layer base\n{file_line("/etc/motd", zeros)}"))
 
   var running = open_motd("exit 3")
   running.press("\r", "Can't show the new version: it isn't text")
@@ -52,8 +43,8 @@ fn refuse_a_large_binary() {
 }
 
 fn main() {
-  save_image("v1", "Hello\n")
-  save_image("v2", "Welcome\n")
+  save_image("v1", "base", ["/etc/motd"], "Hello\n")
+  save_image("v2", "base", ["/etc/motd"], "Welcome\n")
 
   var paged = open_motd("tr a-z A-Z")
   paged.press("\r", "Press Enter to go back.")
