@@ -29,6 +29,21 @@ with Env = FakeEnv { vars: Map(), arguments: ["v1", "v2"] },
   Stdout, Console = FakeStdout.new(),
   Terminal = FakeTerminal.new()
 
+const ctrl_r = "\x12"
+
+// Each of `keys` arrives a second after the one before, and the first a second from now.
+fn type_keys(keys: [Str]) {
+  for index, key in keys { Stdin.after(1s * (index + 1), key) }
+}
+
+// Runs the program, types each of `keys`, and then presses Ctrl-C.
+fn browse_with(keys: [Str], pager_script: Script = Script { steps: [:read_to_end] }) {
+  run_as_written()
+  Exec.register("sh", pager_script)
+  type_keys(keys + ["\x03"])
+  expect main() == 130 and Terminal.mode is :normal
+}
+
 test "Esc quits, and the terminal is put back" {
   // If the Esc were lost, the program would rightly keep running.
   run_as_written()
@@ -117,19 +132,10 @@ fn store_blobs(stored: Str = "Welcome\n") {
   save_blob("Welcome\n", stored: stored.bytes)
 }
 
-// Opens the best match, asks for the pager, types each of `keys` and then presses Ctrl-C.
-fn ask_for_pager(keys: [Str] = [], search: Str = "motd") {
-  run_as_written()
-  Stdin.after(1s, "{search}\r\r")
-  for index, key in keys { Stdin.after(1s * (index + 2), key) }
-  Stdin.after(10s, "\x03")
-  expect main() == 130 and Terminal.mode is :normal
-}
-
 test "with no pager, both versions are printed, and stay until Enter" {
   Env.vars["PAGER"] = ""
   store_blobs()
-  ask_for_pager(["\n"])
+  browse_with(["motd\r\r", "\n"])
   expect Stdout.out.contains("""
     === old /etc/motd, from layer 1 of 1: base ===
          1  Hello
@@ -144,13 +150,13 @@ test "with no pager, both versions are printed, and stay until Enter" {
 test "the Enter that leaves the texts doesn't show them again" {
   Env.vars["PAGER"] = ""
   store_blobs()
-  ask_for_pager(["\r\n"])
+  browse_with(["motd\r\r", "\r\n"])
   expect Stdout.out.utf8_lossy().count("=== old /etc/motd") == 1
 }
 
 test "no pager starts if a blob has been tampered with" {
   store_blobs("Goodbye\n")
-  ask_for_pager()
+  browse_with(["motd\r\r"])
   expect Stdout.out.contains("Can't show the new version: its blob doesn't match the manifest")
   expect Exec.calls.is_empty() and not Stdout.out.contains("Goodbye")
 }
@@ -159,7 +165,7 @@ test "a text whose blob has been filled with zeros isn't passed over as binary" 
   save_image("v1", "first", ["/f"], "a=1\n")
   save_image("v2", "second", ["/f"], "a=2\n")
   save_blob("a=2\n", stored: "\0\0\0\0".bytes)
-  ask_for_pager(search: "f")
+  browse_with(["f\r\r"])
   expect not Stdout.out.contains("it isn't text") and Exec.calls.is_empty()
   expect Stdout.out.contains("Can't show the new version: its blob doesn't match the manifest")
 }
@@ -169,7 +175,7 @@ test "--blobs names the folder that the texts are read from" {
   Env.arguments = ["v1", "v2", "--blobs", "contents"]
   store_blobs()
   io.rename("blobs", "contents")
-  ask_for_pager(["\n"])
+  browse_with(["motd\r\r", "\n"])
   expect Stdout.out.contains("1  Hello") and Stdout.out.contains("1  Welcome")
 }
 
@@ -177,7 +183,7 @@ test "no pager starts if either version isn't text" {
   (side, manifest_path): (Str, Path) = each(("old", "v1"), ("new", "v2"))
   store_blobs()
   save_image(manifest_path, "base", ["/etc/motd"], "ELF\0")
-  ask_for_pager()
+  browse_with(["motd\r\r"])
   expect Stdout.out.contains("Can't show the {side} version: it isn't text")
   expect Exec.calls.is_empty()
 }
@@ -188,10 +194,9 @@ test "it needs two manifests" {
 }
 
 test "the pager's input is all of the old text and then all of the new" {
-  Exec.register("sh", Script { steps: [:read_to_end] })
   save_image("v1", "first", ["/etc/motd"], " Hello \r\n")
   save_image("v2", "second", ["/etc/motd"], "Welcome \n".repeat(9999))
-  ask_for_pager(["\n"])
+  browse_with(["motd\r\r", "\n"])
 
   var expected = "=== old /etc/motd, from layer 1 of 1: first ===\n     1   Hello ␍\n\n"
   expected.add("=== new /etc/motd, from layer 1 of 1: second ===\n")
@@ -203,15 +208,14 @@ test "the pager's headings show a path's unseen characters" {
   Env.vars["PAGER"] = ""
   save_image("v1", "first", ["/motd\u{200b}"], "Hello")
   save_image("v2", "second", ["/motd\u{200b}"], "Welcome")
-  ask_for_pager(["\n"])
+  browse_with(["motd\r\r", "\n"])
   expect Stdout.out.contains("=== {each("old", "new")} /motd<U+200B>, from layer 1")
 }
 
 test "two texts that differ only in what's hard to see look different in the pager" {
-  Exec.register("sh", Script { steps: [:read_to_end] })
   save_image("v1", "RUN a<b\x07", ["/m\u{200b}"], "a\x01\nb\r\nadmin\n")
   save_image("v2", "second", ["/m\u{200b}"], "a\x1b\nb␍\nad\u{200b}min\n")
-  ask_for_pager(["\n"], search: "m")
+  browse_with(["m\r\r", "\n"])
   expect Exec.stdin_of(0) == """
     === old /m<U+200B>, from layer 1 of 1: RUN a<b<U+0007> ===
          1  a<U+0001>
@@ -227,9 +231,8 @@ test "two texts that differ only in what's hard to see look different in the pag
 }
 
 test "a pager that fails is reported, and the program carries on" {
-  Exec.register("sh", Script { code: 3, steps: [:read_to_end] })
   store_blobs()
-  ask_for_pager()
+  browse_with(["motd\r\r"], Script { code: 3, steps: [:read_to_end] })
   expect Stdout.out.contains("The pager failed")
 }
 
@@ -244,7 +247,7 @@ test "no name or text in an image reaches the terminal as a command" {
   Env.vars["PAGER"] = ""
   save_image("v1", "old{command}", ["/motd{command}"], "Hello{command}")
   save_image("v2", "new{command}", ["/motd{command}"], "Welcome{command}")
-  ask_for_pager(["\n"])
+  browse_with(["motd\r\r", "\n"])
   has_shown_details = Stdout.out.contains(codec.hex(sha256.sha256("Welcome{command}")))
   expect has_shown_details and Stdout.out.contains("1  Welcome")
   expect not Stdout.out.contains(command)
@@ -256,17 +259,6 @@ test "a mistake in a manifest is reported without its control characters" {
   io.save("v2", "layer base\n{each("", "file ", "file 1 ", "delete ")}x{command} /a /b\n")
   expect main() == 1 and Log.lines.any(line => line.contains("line 2: expected"))
   expect not Log.lines.any(line => line.contains(command))
-}
-
-const ctrl_r = "\x12"
-
-// Types each of `keys`, a second apart, and then presses Ctrl-C.
-fn browse_with(keys: [Str], pager_script: Script = Script { steps: [:read_to_end] }) {
-  run_as_written()
-  Exec.register("sh", pager_script)
-  for index, key in keys { Stdin.after(1s * (index + 1), key) }
-  Stdin.after(20s, "\x03")
-  expect main() == 130 and Terminal.mode is :normal
 }
 
 test "Ctrl-R shows the lines that changed, and Enter still shows them all" {
@@ -517,8 +509,7 @@ SlowStdout is Stdout {
 // Opens a path or doesn't, presses the key for a page after two seconds, goes back and quits.
 // Returns the page, from its first heading to the prompt's own line.
 fn printed_page(open: Str, key: Str) -> Text {
-  keys = [open, key, "\n", "\x1b".repeat(open.size), "\x1b"]
-  for index, typed in keys { Stdin.after(1s * (index + 1), typed) }
+  type_keys([open, key, "\n", "\x1b".repeat(open.size), "\x1b"])
   with Stdout = SlowStdout {} { expect main() == 0 }
 
   out = replace(edit Stdout.out, [])
@@ -552,10 +543,8 @@ test "with no pager, Ctrl-C stops the details' page while its blobs are being re
   run_as_written()
   Env.vars["PAGER"] = ""
   store_blobs()
-  Stdin.after(1s, "motd\r")
-  Stdin.after(2s, each(ctrl_r, "\r"))
+  type_keys(["motd\r", each(ctrl_r, "\r"), "\n", "\x1b", "\x1b", "\x1b"])
   Stdin.after(2s + 1ms * each(6..10), "\x03")  // Each call of the fake disk takes 2 ms.
-  for index, key in ["\n", "\x1b", "\x1b", "\x1b"] { Stdin.after(1s * (index + 3), key) }
   expect main() == 0 and Stdout.out.contains("\nPress Enter to go back.")
   expect not Stdout.out.contains("===") and not Stdout.out.contains("stopped")
 }
