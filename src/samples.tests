@@ -1,5 +1,6 @@
 // Builds layers and manifests for tests.
-import /test/images { file_line }
+import io
+import /test/images { closed, file_line, save_blob, stored_file }
 import ./layers { Content, Files, Layer, Version }
 
 // Returns a content whose size and checksum are chosen separately.
@@ -125,4 +126,35 @@ pub fn new_lines() -> Text {
     {file_line("/etc/hosts", "localhost\n")}
     {file_line("/opt/tool", "run\n")}
     """
+}
+
+// Saves the two versions of /etc/motd, the new one as `stored`.
+pub fn save_motd_blobs(stored: Str = "Welcome\n") {
+  save_blob("Hello\n")
+  save_blob("Welcome\n", stored: stored.bytes)
+}
+
+// The new image alters a binary, adds /etc/job and an empty /lock, and removes /etc/motd.
+pub fn save_rebuild() {
+  base = """
+    layer base
+    {stored_file("/bin/x", "ELF\0one")}
+    {stored_file("/etc/hosts", "localhost\n")}
+    {stored_file("/etc/motd", "hi\n")}
+    """
+  io.save("v1", closed(base))
+  io.save("v2", closed("""
+    {base}
+    layer update
+    delete /etc/motd
+    {stored_file("/bin/x", "ELF\0two")}
+    {stored_file("/etc/job", "run\n")}
+    {stored_file("/lock", "")}
+    """))
+}
+
+// A control character of each kind. The program itself sends escapes, so the tests put a mark after
+// each of these, and look for the two together.
+pub fn each_control() -> Str {
+  each("\x1b", "\x1b]0;", "\x07", "\x08", "\r", "\x7f", "\u{90}", "\u{9b}", "\u{202e}", "\u{2028}")
 }
