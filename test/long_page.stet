@@ -27,15 +27,6 @@ fn page_many_files() {
   save_image("v2", "base", paths, "{"x".repeat(50)}\n".repeat(1000))
   page_through("head -n 1", "=== added /f00000, from new layer 1 ===", 1s)
   page_through("head -n 5000000 | wc -l", "5000000", 30s)
-
-  // With no pager, Ctrl-C stops the page.
-  var running = driver.start("")
-  running.press("", "escape quit")
-  running.press("\x12", "xxxxx")
-  running.press("\x03", "Press Enter to go back.")
-  if running.shows("not shown") { panic("the page went on after Ctrl-C") }
-  running.press("\r", "escape quit")
-  running.quit()
 }
 
 fn page_texts(before: Str, after: Str, pager: Setting, expected: Str) {

@@ -1,4 +1,4 @@
-// Stops each page of a long file with Ctrl-C, on a fast terminal and on a slow one.
+// With no pager, stops long pages with Ctrl-C, on a fast terminal and on a slow one.
 import io
 import tasks
 import ./driver { Running }
@@ -53,7 +53,20 @@ fn interrupt_before_the_first_row() {
   running.quit()
 }
 
-fn main() {
+fn interrupt_many_files() {
+  io.save("v1", "layer base\nend\n")
+  paths = List.filled_by(50_000, n => "/f{n.zero_pad(5)}")
+  save_image("v2", "base", paths, "{"x".repeat(50)}\n".repeat(1000))
+  var running = driver.start("")
+  running.press("", "escape quit")
+  running.press("\x12", "xxxxx")
+  running.press("\x03", "Press Enter to go back.")
+  if running.shows("not shown") { panic("the page went on after Ctrl-C") }
+  running.press("\r", "escape quit")
+  running.quit()
+}
+
+fn interrupt_each_page_of_a_long_file() {
   io.save("v2", closed("layer L\n{stored_file("/a", numbers_from(1))}\n{stored_file("/b", "x")}"))
   for delay in [1000s / slow_bytes_per_second, 0s] {
     io.save("v1", "end\n")
@@ -72,6 +85,10 @@ fn main() {
     opened.press("\x1b", "escape quit")
     opened.quit()
   }
+}
 
+fn main() {
+  interrupt_each_page_of_a_long_file()
+  interrupt_many_files()
   interrupt_before_the_first_row()
 }
