@@ -185,6 +185,24 @@ test "a line that kept the old ending is shown, or it would pass for converted" 
     == "{to_lf}      1      1  a␍\n(2 unchanged lines)\n"
 }
 
+test "the lines that are left out are counted on each side of those that kept the old ending" {
+  after = "A\r\nb\r\nc\r\nd\r\ne\nf\r\ng\r\nh\r\ni\r\nj\nk\nl"
+  expect rows(lines_of("abcdefghijk") + "l", after) == """
+    (line endings changed from LF to CRLF)
+    -     1         a
+    +            1  A␍
+          2      2  b␍
+          3      3  c␍
+          4      4  d␍
+          5      5  e
+    (4 unchanged lines)
+         10     10  j
+         11     11  k
+    (1 unchanged line)
+
+    """
+}
+
 test "a line that already had the new ending is only counted" {
   expect rows("a\nb\r\nc\n", "a\r\nb\r\nc\r\n") == "{to_crlf}(3 unchanged lines)\n"
   expect rows("a\r\nb\nc\r\n", "a\nb\nc\n") == "{to_lf}(3 unchanged lines)\n"

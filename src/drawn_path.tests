@@ -135,6 +135,14 @@ test "a path that just fits on one line keeps its spaces, and one letter more do
   expect lines.size == 1 + extra
 }
 
+test "the list and the details each wrap a path by their own width" {
+  (width, in_details) = each((80, "/a x"), (60, "/a<U+0020>x"))
+  var shown = browser_adding(["/a {"x".repeat(67)}"])
+  shown.session.resize((width, 24))
+  expect path_in_list(shown.press("")).join("").starts_with("/a<U+0020>x")
+  expect path_in_details(shown.press("\r")).join("").starts_with(in_details)
+}
+
 test "a person can read a path exactly, on any width of screen" (seed: Int) {
   var rng = random.new(seed), path = "/a"
   for _ in 0..rng.below(8) {

@@ -86,6 +86,18 @@ test "a name that ends in a carriage return can't hide a change" {
   expect Log.lines == [`layerdiff: "v2", line 4: expected this line to end as line 1 does`]
 }
 
+test "a line is blamed for being after the end, then for its ending, and then for its bytes" {
+  run_as_written()
+  (rest, message): (List<u8>, Str) = each(
+    (concat(["delete /", [0xff], "\r\nend\n"]), "line 2: expected this line to end as line 1 does"),
+    (concat(["delete /", [0xff], "\n# note\r\nend\n"]), "line 2: the line isn't UTF-8"),
+    (concat(["end\nlayer M\r\n"]), "line 3: expected nothing after the end line"),
+    (concat(["end\n# note\r\n"]), "line 3: expected this line to end as line 1 does"),
+  )
+  io.save("v2", concat(["layer L\n", rest]))
+  expect main() == 1 and Log.lines == ["layerdiff: \"v2\", {message}"]
+}
+
 // The terminal and the exit code
 
 test "it says so if there's no terminal" {

@@ -133,6 +133,15 @@ test "an added or a removed file can be read from its details" {
   expect Exec.stdin_of(0) == entry + "=== 1 path: 1 shown, 0 not shown ===\n"
 }
 
+test "a heading keeps the spaces of a path that wraps on the screen" {
+  Terminal.columns = each(80, 60)
+  path = "/a {"x".repeat(67)}"
+  io.save("v1", "end")
+  save_image("v2", "second", [path], "")
+  browse_with([each("", "\r"), ctrl_r, "\n"])
+  expect Exec.stdin_of(0).starts_with("=== added {path}, from new layer 1 ===\n")
+}
+
 // The list's changes
 
 test "Ctrl-R in the list shows every path, and goes on past one that can't be read" {

@@ -1,9 +1,10 @@
 // Printing a page when there's no pager, and stopping it with Ctrl-C.
+import exec { Script }
 import io
 import random
 import sim
 import tasks
-import /test/images { closed, save_image, stored_file }
+import /test/images { blob_path, closed, save_image, stored_file }
 import ./main { browse_with, ctrl_r, run, type_keys }
 import ./samples { save_motd_blobs }
 
@@ -22,6 +23,38 @@ test "with no pager, both versions are printed, and stay until Enter" {
 
     Press Enter to go back.
     """)
+}
+
+test "no pager starts if TERM is dumb, whatever PAGER names" {
+  Env.vars["TERM"] = "dumb"
+  Env.vars["PAGER"] = "exit 3"
+  save_image("v1", "first", ["/f"], "a\n")
+  save_image("v2", "second", ["/f"], "b\n")
+  browse_with([ctrl_r, "\n"], Script { code: 3, steps: [:read_to_end] })
+  page = """
+    === altered /f, from old layer 1 and new layer 1 ===
+    -     1         a
+    +            1  b
+
+    === 1 path: 1 shown, 0 not shown ===
+
+    Press Enter to go back.
+    """
+  (_, some(afterward)) = Stdout.out.cut_bytes(page) else panic("the page wasn't printed")
+  expect afterward.contains("escape quit") and not afterward.contains("failed")
+  expect Exec.calls.is_empty()
+}
+
+test "with no pager, the details give a notice for a missing blob, and print nothing" {
+  Env.vars["TERM"] = "xterm"
+  Env.vars["PAGER"] = ""
+  save_image("v1", "first", ["/f"], "a\n")
+  save_image("v2", "second", ["/f"], "b\n")
+  io.remove(blob_path("b\n"))
+  browse_with(["\r", each("\r", ctrl_r)])
+  (_, some(reason)) = Stdout.out.cut_bytes("Can't show the new version:") else panic("no notice")
+  expect reason.contains("no such file or folder")
+  expect not Stdout.out.contains("===") and not Stdout.out.contains("Press Enter")
 }
 
 // Makes the fake terminal take time over what it's sent, so that Ctrl-C can come in the middle.
@@ -44,13 +77,24 @@ SlowStdout is Stdout {
 // Opens a path or doesn't, presses the key for a page after two seconds, goes back and quits.
 // Returns the page, from its first heading to the prompt's own line.
 fn printed_page(open: Str, key: Str) -> Text {
+  Stdout.out.clear()
   type_keys([open, key, "\n", "\x1b".repeat(open.size), "\x1b"])
   with Stdout = SlowStdout {} { expect run() == 0 }
 
-  out = replace(edit Stdout.out, [])
+  out = Stdout.out
   start = out.find_bytes("=== ") else panic("there's no page")
   end = out.find_bytes("\nPress Enter to go back.") else panic("there's no prompt")
   out[start..end].utf8() else panic("a letter was cut in two")
+}
+
+test "with no pager, each page is printed just as a pager would be given it" {
+  (open, key) = each(("", ctrl_r), ("\r", ctrl_r), ("\r", "\r"))
+  numbers = List.filled_by(2000, n => "{n + 1}\n").join("")
+  save_image("v1", "first", ["/f"], "a\n")
+  save_image("v2", "second", ["/f"], "{"é".repeat(5000)}\n{numbers}")
+  browse_with([open, key, "\n"])
+  Env.vars["PAGER"] = ""
+  expect printed_page(open, key) == Exec.stdin_of(0)
 }
 
 test "with no pager, Ctrl-C stops any page at once, wherever it has got to" (seed: Int) {

@@ -16,6 +16,11 @@ pub type Running {
 // Starts the program on the manifests v1 and v2, in the working folder.
 pub fn start(pager: Setting) -> Running {
   program = settings.program("PROGRAM") else panic("PROGRAM isn't set")
+  start_command("{program} v1 v2", pager)
+}
+
+// Starts a command that runs the program in some other way.
+pub fn start_command(command: Command, pager: Setting) -> Running {
   options = exec.Start {
     input: :terminal,
     output: :terminal,
@@ -28,11 +33,13 @@ pub fn start(pager: Setting) -> Running {
     input_permit: exec.any_input(),
   }
 
-  :started(child) = exec.start("{program} v1 v2", options) else panic("it didn't start")
+  :started(child) = exec.start(command, options) else panic("it didn't start")
   Running { child, screen: tui.Pane.new(80, 24, 0) }
 }
 
-pub fn Running.shows(self, text: Str) -> Bool { @screen.frame(0).text().contains(text) }
+pub fn Running.screen_text(self) -> Text { @screen.frame(0).text() }
+
+pub fn Running.shows(self, text: Str) -> Bool { @screen_text().contains(text) }
 
 // Types the keys, and waits until the screen shows `expected`.
 pub fn Running.press(edit self, keys: Str, expected: Str) {
@@ -45,7 +52,7 @@ pub fn Running.press(edit self, keys: Str, expected: Str) {
 pub fn Running.draw_more(edit self, awaited: Str) {
   terminal = Exec.stream(@child, :input) else panic("it has no terminal")
   output = (tasks.limit_waits(30s, () => terminal.next()) catch _ { none })
-    else panic("it didn't show {awaited}, but {@screen.frame(0).text()}")
+    else panic("it didn't show {awaited}, but {@screen_text()}")
   _ = @screen.push(output)
   @bytes_drawn += output.size
   _ = tasks.sleep(@delay * output.size / 1000)

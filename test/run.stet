@@ -1,4 +1,5 @@
 // Takes the built program through a review, with a real child process as its pager.
+import exec
 import io
 import ./driver { Running }
 import ./images { blob_path, closed, file_line, save_image }
@@ -42,6 +43,25 @@ fn refuse_a_large_binary() {
   leave(running)
 }
 
+const old_example: [u8] = embed "../example/old.manifest"
+const new_example: [u8] = embed "../example/new.manifest"
+
+// Returns the screen from the list's title down, since the lines above that name the files.
+fn example_list(take running: Running) -> Text {
+  running.press("", "escape quit")
+  (_, some(list)) = running.screen_text().cut_text("6 changed paths") else panic("it has no title")
+  running.quit()
+  list
+}
+
+fn read_manifests_from_pipes() {
+  io.save("v1", old_example)
+  io.save("v2", new_example)
+  command = exec.any_shell("bash", `exec "$PROGRAM" <(cat v1) <(cat v2)`)
+  piped = example_list(driver.start_command(command, "cat"))
+  if piped != example_list(driver.start("cat")) { panic("from pipes, the list is {piped}") }
+}
+
 fn main() {
   save_image("v1", "base", ["/etc/motd"], "Hello\n")
   save_image("v2", "base", ["/etc/motd"], "Welcome\n")
@@ -64,4 +84,5 @@ fn main() {
 
   interrupt_at_each_step()
   refuse_a_large_binary()
+  read_manifests_from_pipes()
 }
