@@ -5,7 +5,7 @@ import ./changes { Change }
 import ./converted
 import ./endings { Conversion }
 import ./legible
-import ./page { is_harmless }
+import ./legible_meaning { is_harmless }
 
 // How many unchanged lines are shown on each side of a marked one.
 const context_lines = 3

@@ -7,6 +7,11 @@ pub spec fn is_plain(text: Str) -> Bool {
   every char in text.chars { char == '\t' or not char.is_unsafe_to_print() }
 }
 
+// Whether the only control characters are tabs and newlines, as on each of the three pages.
+pub spec fn is_harmless(text: Str) -> Bool {
+  every char in text.chars { char is '\t' | '\n' or not char.is_unsafe_to_print() }
+}
+
 // What a line has to become.
 pub spec fn shown(text: [u8]) -> [u8] {
   valid = text.utf8() else return []

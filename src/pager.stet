@@ -13,8 +13,8 @@ import ./blobs
 import ./change_page
 import ./changes { Change }
 import ./layers { Content, Version }
-import ./legible_meaning { is_plain }
-import ./page
+import ./legible_meaning { is_harmless, is_plain }
+import ./versions_page
 
 // How long a page or the wait for Enter has to end after Ctrl-C.
 const time_to_stop = 5s
@@ -30,7 +30,7 @@ type Reply = go_back | interrupted
 // Shows the page that the view asked for. If it can't, it leaves a notice in the app that says why.
 pub fn show_requested(edit app: App, blob_folder: Path, screen: terminal.Screen) {
   // Nothing that the pager is given can send commands to the terminal.
-  claim before send(text, _) { page.is_harmless(text) }
+  claim before send(text, _) { is_harmless(text) }
   claim never uses user.any_pager except [stream_to_pager]
 
   app.notice = {
@@ -57,7 +57,7 @@ fn show_both_versions(app: App, blob_folder: Path, screen: terminal.Screen) -> R
     }
   }
 
-  claim before run_pager(text, _) { page.is_harmless(text) }
+  claim before run_pager(text, _) { is_harmless(text) }
   claim never uses user.any_pager except [run_pager]
 
   some(change) = app.opened else panic("the pager is offered only for an open change")
@@ -75,17 +75,17 @@ fn show_both_versions(app: App, blob_folder: Path, screen: terminal.Screen) -> R
 spec fn shows(section: Str, content: Content) -> Bool {
   any text: Text {
     text.size == content.size and sha256.sha256(text) == content.checksum and any heading: Text {
-      is_plain(heading) and section.bytes == page.layout(heading, text)
+      is_plain(heading) and section.bytes == versions_page.layout(heading, text)
     }
   }
 }
 
 fn read_section(side: Str, image: Image, path: Str, version: Version, blob_folder: Path) -> Text {
-  claim if succeeds { shows(result, version.content) and page.is_harmless(result) }
+  claim if succeeds { shows(result, version.content) and is_harmless(result) }
 
   text = read_version(side, version, blob_folder)
-  heading = page.heading(side, path, image.supplier(version))
-  cores.compute(() => page.section(heading, text)) else fail stopped()
+  heading = versions_page.heading(side, path, image.supplier(version))
+  cores.compute(() => versions_page.section(heading, text)) else fail stopped()
 }
 
 fn show_opened_changes(app: App, blob_folder: Path, screen: terminal.Screen) -> Reply {
@@ -204,7 +204,7 @@ fn read_entry(change: Change, blob_folder: Path) -> Text {
 // Texts of millions of lines take seconds, so this is done where a stop can cut it short.
 fn compare(change: Change, before: Str, after: Str) -> Text {
   claim if succeeds { result == change_page.entry(change, before, after) }
-  claim if succeeds { page.is_harmless(result) }
+  claim if succeeds { is_harmless(result) }
 
   cores.compute(() => change_page.entry(change, before, after)) else fail stopped()
 }

@@ -1,6 +1,6 @@
-// Lays out the text that the pager shows.
+// Lays out the page that Enter brings up, which has both versions of a file whole.
 import ./legible
-import ./legible_meaning { is_plain, shown }
+import ./legible_meaning { is_harmless, is_plain, shown }
 
 // Says which version of which file follows. `supplier` has a layer's name.
 pub fn heading(side: Str, path: Str, supplier: Str) -> Text {
@@ -35,11 +35,6 @@ pub fn section(heading: Str, text: Str) -> Text {
 
   if not text.ends_with("\n") { page.add("(no newline at the end)\n") }
   page
-}
-
-// Whether the only control characters are tabs and newlines.
-pub spec fn is_harmless(text: Str) -> Bool {
-  every char in text.chars { char is '\t' | '\n' or not char.is_unsafe_to_print() }
 }
 
 // What a page has to be. This repeats `section` on purpose, and shares no code with it, so that a
