@@ -55,14 +55,23 @@ fn rows(before: Str, after: Str) -> Text {
   claim is_harmless(result)
 
   if before.is_empty() and after.is_empty() { return "(empty)\n" }
-  if endings.conversion(before, after) is some(conversion) {
-    return converted_rows(before, after, conversion)
+  match endings.conversion(before, after) {
+    none => write_rows("", diff.lines(before, after, context_lines))
+    some(conversion) => write_rows(
+      conversion_note(conversion),
+      converted.compare(before, after, conversion, context_lines),
+    )
   }
+}
 
-  compared = diff.lines(before, after, context_lines)
-  var written = ""
+fn write_rows(note: Str, compared: [diff.Row]) -> Text {
+  claim result.bytes == note.bytes + meaning.layout(compared)
+  claim if is_harmless(note) { is_harmless(result) }
+
+  var written = Text(note)
   for at, row in compared {
-    invariant written.bytes == meaning.layout(compared[..at]) and is_harmless(written)
+    invariant written.bytes == note.bytes + meaning.layout(compared[..at])
+    invariant if is_harmless(note) { is_harmless(written) }
 
     written.add(row_text(row))
   }
@@ -77,37 +86,6 @@ fn conversion_note(conversion: Conversion) -> Text {
   "(line endings changed from {conversion.from.label} to {conversion.to.label})\n"
 }
 
-fn converted_rows(before: Str, after: Str, conversion: Conversion) -> Text {
-  claim meaning.are_converted_rows(result, before, after, conversion.to is :crlf)
-  claim is_harmless(result)
-
-  compared = converted.compare(before, after, conversion, context_lines)
-  var written = conversion_note(conversion), left_out = 0
-  for at, row in compared {
-    invariant written.bytes
-      == meaning.note(conversion.to is :crlf) + meaning.up_to_last_run(compared[..at])
-    invariant left_out == meaning.last_run_size(compared[..at]) and is_harmless(written)
-
-    if row.kind is :collapsed {
-      left_out += 1
-    } else {
-      written.add(run_text(left_out))
-      written.add(row_text(row))
-      left_out = 0
-    }
-  }
-
-  written + run_text(left_out)
-}
-
-// Stands for a run of so many lines that are left out.
-fn run_text(count: Int) -> Text {
-  claim result.bytes == meaning.run_layout(count)
-  claim is_harmless(result)
-
-  if count == 0 { "" } else { "({counted(count, "unchanged line")})\n" }
-}
-
 fn row_text(row: diff.Row) -> Text {
   claim result.bytes == meaning.row_layout(row)
   claim is_harmless(result)
@@ -117,8 +95,16 @@ fn row_text(row: diff.Row) -> Text {
     :same => line_row(" ", row.old_line, row.new_line, text)
     :removed => line_row("-", row.old_line, none, text)
     :added => line_row("+", none, row.new_line, text)
-    :collapsed => run_text(text.trim_suffix("\n").count("\n") + 1)
+    :collapsed => run_row(text.trim_suffix("\n").count("\n") + 1)
   }
+}
+
+// Stands for a run of so many lines that are left out.
+fn run_row(count: Int) -> Text {
+  claim result.bytes == meaning.run_layout(count)
+  claim is_harmless(result)
+
+  "({counted(count, "unchanged line")})\n"
 }
 
 fn line_row(mark: Str, old_number: Int?, new_number: Int?, line: Str) -> Text {

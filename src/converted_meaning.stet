@@ -2,6 +2,7 @@
 // claims use this. It shares no code with endings.stet or converted.stet, so that a slip in one
 // can't change both.
 import diff
+import ./change_page_meaning { line_count }
 
 pub spec fn is_lf_to_crlf(before: [u8], after: [u8]) -> Bool { is_lf(before) and is_crlf(after) }
 
@@ -28,29 +29,101 @@ pub spec fn as_noted(line: [u8], is_to_crlf: Bool) -> [u8] {
   body + if is_to_crlf { "\r\n".bytes } else { "\n".bytes }
 }
 
-// The rows that aren't `-` are exactly the new lines, and those that aren't `+` stand for the old
-// ones, one for one and with true numbers.
-pub spec fn cover(rows: [diff.Row], olds: [Str], news: [Str], is_to_crlf: Bool) -> Bool {
+// The rows that aren't `-` stand for the new lines, and those that aren't `+` for the old ones, in
+// order and with true numbers. Each run of lines that are left out has just one row.
+pub spec fn cover_as_noted(rows: [diff.Row], olds: [Str], news: [Str], is_to_crlf: Bool) -> Bool {
   row = rows.last() else return olds.size == 0 and news.size == 0
-  old_count = olds.size - if row.kind is :added { 0 } else { 1 }
-  new_count = news.size - if row.kind is :removed { 0 } else { 1 }
+  front = rows[..rows.size - 1]
+  old_count = olds.size - if row.kind is :added { 0 } else { lines_in(row) }
+  new_count = news.size - if row.kind is :removed { 0 } else { lines_in(row) }
   old_count >= 0
     and new_count >= 0
     and (row.old_line, row.new_line) == (old_count + 1, new_count + 1)
-    and (row.kind is :added or stands_for(row, olds[old_count], is_to_crlf))
-    and (row.kind is :removed or row.text == news[new_count].bytes)
-    and cover(rows[..rows.size - 1], olds[..old_count], news[..new_count], is_to_crlf)
+    and stands_for(row, olds[old_count..], news[new_count..], is_to_crlf)
+    and not (row.kind is :collapsed and front.last()?.kind is :collapsed)
+    and cover_as_noted(front, olds[..old_count], news[..new_count], is_to_crlf)
 }
 
-// Rule 9. The page doesn't have a collapsed row's text, so that has to be just what the note
+spec fn lines_in(row: diff.Row) -> Int {
+  if row.kind is :collapsed { line_count(row.text) } else { 1 }
+}
+
+// Rule 9, for a row's own lines. The page only counts a run's, so each has to be just what the note
 // implies.
-spec fn stands_for(row: diff.Row, old_line: [u8], is_to_crlf: Bool) -> Bool {
+spec fn stands_for(row: diff.Row, olds: [Str], news: [Str], is_to_crlf: Bool) -> Bool {
+  require row.kind is :added or olds.size == lines_in(row)
+  require row.kind is :removed or news.size == lines_in(row)
+
   match row.kind {
-    :removed => row.text == old_line
-    :same => row.text == old_line or row.text == as_noted(old_line, is_to_crlf)
-    :collapsed => row.text == as_noted(old_line, is_to_crlf)
-    :added => false
+    :removed => row.text == olds[0].bytes
+    :added => row.text == news[0].bytes
+    :same => {
+      row.text == news[0].bytes
+        and (row.text == olds[0].bytes or row.text == as_noted(olds[0], is_to_crlf))
+    }
+    :collapsed => every at, line in news { line.bytes == as_noted(olds[at], is_to_crlf) }
   }
+}
+
+// Whether the text's line at this index starts at this offset. Both may be at the end.
+pub spec fn starts_line(text: Str, offset: Int, index: Int) -> Bool {
+  lines = text.bytes.split_inclusive('\n')
+  0 <= offset <= text.size
+    and 0 <= index <= lines.size
+    and (offset == 0 or offset == text.size or text[offset - 1] == '\n')
+    and text.bytes[offset..].split_inclusive('\n') == lines[index..]
+}
+
+pub proof fn reading_a_line(text: Str, offset: Int, index: Int) {
+  require starts_line(text, offset, index), index < text.split_inclusive('\n').size
+
+  spec line = text.split_inclusive('\n')[index].bytes
+  claim starts_line(text, offset + line.size, index + 1)
+  claim line.size > 0 and line == text.bytes[offset..offset + line.size] and line_count(line) == 1
+
+  spec rest = text.bytes[offset..]
+  spec size = min(rest.find_or_end('\n') + 1, rest.size)
+  prove rest.size > 0
+  prove rest.split_inclusive('\n')[0] == rest[..size]
+  prove rest.split_inclusive('\n')[1..] == rest[size..].split_inclusive('\n')
+  prove line == rest[..size]
+}
+
+// The last row, which is a run, may take in one more line if that's just what the note implies.
+pub proof fn extending_a_run(
+  rows: [diff.Row],
+  extended: [diff.Row],
+  olds: [Str],
+  news: [Str],
+  is_to_crlf: Bool,
+) {
+  require rows.size == extended.size > 0, olds.size > 0, news.size > 0
+
+  spec last = rows.size - 1
+  spec line = news[news.size - 1].bytes
+
+  require cover_as_noted(rows, olds[..olds.size - 1], news[..news.size - 1], is_to_crlf)
+  require rows[last].kind is :collapsed, rows[last].text.last() == '\n'
+  require line.size > 0, line_count(line) == 1, line == as_noted(olds[olds.size - 1], is_to_crlf)
+  require extended[..last] == rows[..last], extended[last].kind is :collapsed
+  require extended[last].old_line == rows[last].old_line,
+    extended[last].new_line == rows[last].new_line
+  require extended[last].text == rows[last].text + line
+
+  claim cover_as_noted(extended, olds, news, is_to_crlf)
+
+  counts_add_up(rows[last].text, line)
+}
+
+proof fn counts_add_up(first: [u8], second: [u8]) {
+  require first.last() == '\n', second.size > 0
+  claim line_count(first + second) == line_count(first) + line_count(second)
+
+  parts_join(
+    first[..first.size - 1],
+    '\n',
+    if second.last() == '\n' { second[..second.size - 1] } else { second },
+  )
 }
 
 // With the old text beside it, what's on the page can't stand for two different new texts.
@@ -62,10 +135,12 @@ pub proof fn page_settles_new_text(
   other_rows: [diff.Row],
   other_news: [Str],
 ) {
-  require cover(rows, olds, news, is_to_crlf), cover(other_rows, olds, other_news, is_to_crlf)
+  require cover_as_noted(rows, olds, news, is_to_crlf)
+  require cover_as_noted(other_rows, olds, other_news, is_to_crlf)
   require rows.size == other_rows.size,
     every at, row in rows {
       row.kind == other_rows[at].kind
+        and lines_in(row) == lines_in(other_rows[at])
         and (row.kind is :collapsed or row.text == other_rows[at].text)
     }
 
@@ -73,8 +148,8 @@ pub proof fn page_settles_new_text(
   claim news == other_news
 
   if rows.last() is some(row) {
-    old_count = olds.size - if row.kind is :added { 0 } else { 1 }
-    new_lines = if row.kind is :removed { 0 } else { 1 }
+    old_count = olds.size - if row.kind is :added { 0 } else { lines_in(row) }
+    new_lines = if row.kind is :removed { 0 } else { lines_in(row) }
     page_settles_new_text(
       olds[..old_count],
       is_to_crlf,
