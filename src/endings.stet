@@ -1,4 +1,4 @@
-// Tells whether a file's line endings have been converted.
+// Tells how a line ends, and whether a file's line endings have been converted.
 import ./converted_meaning as meaning
 
 // CRLF is a newline with a carriage return just before it, and LF is any other.
@@ -51,8 +51,10 @@ pub fn Conversion.leaves_unchanged(self, old_line: Str, new_line: Str) -> Bool {
 }
 
 // A last line with no newline has none.
-pub fn ending_of(line: Str) -> Ending? {
+pub fn ending_of(line: [u8]) -> Ending? {
   if line.ends_with("\r\n") { :crlf } else if line.ends_with("\n") { :lf } else { none }
 }
 
-pub fn without_ending(line: Str) -> Str { line.strip_suffix("\r\n") else line.trim_suffix("\n") }
+pub fn without_ending(line: [u8]) -> [u8] {
+  line.strip_suffix("\r\n") else line.strip_suffix("\n") else line
+}

@@ -1,7 +1,9 @@
 // Reads the text of a manifest. README.md describes the format.
 import codec
+import ./endings { Ending, ending_of, without_ending }
 import ./layers { Checksum, Content, Layer, ancestors, flatten, markers_hide_lower_layers }
 import ./manifest_meaning as meaning
+import ./manifest_proof as steps
 
 pub table Problem    | message: LogLine {
   not_utf8           | "the line isn't UTF-8"
@@ -21,7 +23,9 @@ pub table Problem    | message: LogLine {
 
 pub data InvalidLine { number: Int, problem: Problem }
 
-// Returns the layers, lowest first.
+const byte_order_mark = "\u{feff}"
+
+// Returns the layers, lowest first, or fails at the first line that has a mistake.
 pub fn parse(source: [u8]) -> List<Layer> {
   // Each layer has all that its lines say, exactly as they say it, and nothing else.
   claim if succeeds {
@@ -36,69 +40,58 @@ pub fn parse(source: [u8]) -> List<Layer> {
   // Its lines all end alike, so the end of a name can't be taken for part of a line's ending.
   claim if succeeds { meaning.has_one_ending(source) }
 
-  odd_ending = first_odd_ending(source)
-  if odd_ending is none and source.utf8() is some(text) { return parse_lines(text.lines()) }
-  not_utf8 = source.split('\n').list().find_where(line => line.utf8() is none)
-  index = [odd_ending, not_utf8].filter_map(found => found).min()
-    else panic("text is UTF-8 if each of its lines is")
+  lines = (source.strip_prefix(byte_order_mark) else source).split_inclusive('\n')
+  var draft = Draft {}
+  for index, written in lines {
+    invariant steps.has_read(source, index, draft.stack, draft.has_ended)
 
-  // A mistake on an earlier line comes first, and so does this line's being after the end.
-  _ = parse_lines(source.utf8_lossy().lines()[..=index]) catch invalid {
-    if invalid.number <= index or invalid.problem is :after_end { fail invalid }
-  }
-
-  problem: Problem = if index == odd_ending { :odd_ending } else { :not_utf8 }
-  fail InvalidLine { number: index + 1, problem }
-}
-
-// Returns the index of the first line that ends in LF where line 1 has CRLF, or the reverse.
-fn first_odd_ending(source: [u8]) -> Size? {
-  claim (result is none) == meaning.has_one_ending(source)
-
-  is_crlf = source.cut('\n').0.ends_with("\r")
-  for at, byte in source {
-    if byte == '\n' and source[..at].ends_with("\r") != is_crlf {
-      return source[..at].count(earlier => earlier == '\n')
-    }
-  }
-
-  none
-}
-
-fn parse_lines(lines: [Str]) -> List<Layer> {
-  claim if succeeds {
-    meaning.describes(lines, lines.size, result) and meaning.is_closed(lines)
-  }
-
-  var stack = List<Layer>(), directories = Set<Str>(), has_ended = false
-  for index, line in lines {
-    // The claim above holds of the lines that have been read so far.
-    invariant meaning.describes(lines, index, stack)
-
-    if line.is_blank() or line.trim_start().starts_with("#") {
-      proof meaning.skipping_a_line(lines, index, stack)
-      continue
-    }
-
-    if has_ended { fail InvalidLine { number: index + 1, problem: :after_end } }
-    if line == "end" {
-      has_ended = true
-      continue
-    }
-
-    spec before = stack
-    add_line(edit stack, edit directories, line) catch problem {
+    spec before = draft
+    draft.read_line(written, ending_of(lines[0])) catch problem {
       fail InvalidLine { number: index + 1, problem }
     }
 
-    proof meaning.adding_a_line(lines, index, before, stack)
+    proof steps.reading_a_line(
+      source, index, before.stack, before.has_ended, draft.stack, draft.has_ended,
+    )
   }
 
-  if not has_ended {
+  if not draft.has_ended {
     fail InvalidLine { number: lines.size + 1, problem: :no_end }
   }
 
-  stack
+  proof steps.reading_all(source, draft.stack)
+  draft.stack
+}
+
+// What a manifest's lines have said so far.
+type Draft {
+  stack: List<Layer> = [],
+  // The directories that the top layer's lines imply.
+  directories: Set<Str> = Set(),
+  has_ended: Bool = false,
+}
+
+// Takes a line with its ending. If it has several mistakes, the order here decides which is named.
+fn Draft.read_line(edit self, written: [u8], first_ending: Ending?) {
+  from written
+  claim if succeeds { steps.is_sound(written, first_ending is :crlf) }
+  claim if succeeds {
+    steps.content(written).utf8() is some(line)
+      and steps.leads_to(line, old @stack, old @has_ended, @stack, @has_ended)
+  }
+
+  bytes = without_ending(written)
+  text = bytes.utf8()
+  is_ignored = bytes.trim_start().starts_with("#") or text?.is_blank() == true
+  if @has_ended and not is_ignored { fail Problem.after_end }
+  if ending_of(written) is some(ending) and ending != first_ending { fail Problem.odd_ending }
+  line = text else fail Problem.not_utf8
+
+  if line == "end" {
+    @has_ended = true
+  } else if not is_ignored {
+    add_line(edit @stack, edit @directories, line)
+  }
 }
 
 // Rule 1, from the manifest's own text: a file under a marker's line is present only if that line's
@@ -130,7 +123,6 @@ pub proof fn marker_lines_hide_lower_layers(source: Str, index: Size, marker: Te
   }
 }
 
-// `directories` has those that the top layer's lines have implied so far.
 fn add_line(edit stack: List<Layer>, edit directories: Set<Str>, line: Str) {
   from line
   claim if succeeds { meaning.adds(line, old stack, stack) }

@@ -75,10 +75,12 @@ pub spec fn is_closed(lines: [Str]) -> Bool {
 
 // Whether a carriage return comes just before every newline, or before none.
 pub spec fn has_one_ending(source: [u8]) -> Bool {
-  any is_crlf: Bool {
-    every at, byte in source {
-      if byte == '\n' { is_crlf == (at > 0 and source[at - 1] == '\r') }
-    }
+  any is_crlf: Bool { all_end_in(source, is_crlf) }
+}
+
+pub spec fn all_end_in(source: [u8], is_crlf: Bool) -> Bool {
+  every at, byte in source {
+    if byte == '\n' { is_crlf == (at > 0 and source[at - 1] == '\r') }
   }
 }
 
