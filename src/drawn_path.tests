@@ -1,11 +1,32 @@
 // How a path is drawn, in the list and in the details.
 import random
+import extra/fuzzy
 import extra/term_ui as ui
 import /test/images { file_line }
 import ./browser { browser, browser_adding, browser_of_manifests, down, escape, most_lines }
-import ./legible
 import ./reader { read_codes, to_the_eye }
 import ./screen { details_text, inside_dialog, path_in_details, path_in_list, rows }
+
+// Highlights
+
+fn marked(path: Str, typed: Str) -> Text {
+  runs = DrawnPath(path, 80).highlighted(fuzzy.query(typed).match_offsets(path))
+  runs.map(run => if run.style == matched_style { "[{run.text}]" } else { run.text }).join("")
+}
+
+test "the letters that matched stand out" {
+  expect marked("/etc/motd", "mtd") == "/etc/[m]o[t][d]"
+  expect marked("/café/日本", "fe 本") == "/ca[f][é]/日[本]"
+  expect marked("/etc/motd", "mo motd") == "/etc/[m][o][t][d]"
+  expect marked("/cafe\u{301}s", "e") == "/caf[e\u{301}]s"
+}
+
+test "highlighting never changes a path" (path: Text, typed: Text) {
+  query = fuzzy.query(each(typed, path, path.last_bytes(4)))
+  (columns, wraps) = each((10 * path.size, false), (0, true))
+  runs = DrawnPath(path, columns).highlighted(query.match_offsets(path))
+  expect runs.map(run => run.text).join("") == legible.path(path, wraps: wraps)
+}
 
 // Control characters
 

@@ -9,12 +9,20 @@ const braille_blank = '\u{2800}'
 // Writes each character that's blank, unseen or a control as its code, such as <U+200B>. A space
 // shows well enough, except at the end of the path, or in a path that wraps, where any of them may
 // end a line.
-pub fn path(part: Str, is_end: Bool = true, wraps: Bool = false) -> Text {
+pub fn path(whole: Str, wraps: Bool = false) -> Text {
+  claim meaning.is_plain(result)
+
+  part_of_path(whole, 0, whole.size, wraps)
+}
+
+// Writes the path's letters from `start` to `end` just as they are in the whole of it, so that the
+// list can give each letter its own style.
+pub fn part_of_path(whole: Str, start: Size, end: Size, wraps: Bool = false) -> Text {
   claim meaning.is_plain(result)
 
   var written = ""
-  for (at, char) in unicode.char_indices(part) {
-    is_unseen_space = char == ' ' and (wraps or (is_end and at == part.size - 1))
+  for (at, char) in unicode.char_indices(whole[start..end]) {
+    is_unseen_space = char == ' ' and (wraps or start + at == whole.size - 1)
 
     // With < as a code too, a name can't pass for one that has codes.
     if is_unseen_space or char == '<' or not is_visible(char) {

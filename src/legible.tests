@@ -1,6 +1,7 @@
 expect path("/srv/terms of sale/café/日本\\x2d.txt") == "/srv/terms of sale/café/日本\\x2d.txt"
 expect path("/a  ") == "/a <U+0020>"
-expect path("/a ", is_end: false) == "/a "
+expect part_of_path("/a b", 0, 3) == "/a "
+expect part_of_path("/a  ", 3, 4) == "<U+0020>"
 expect path("/a  b", wraps: true) == "/a<U+0020><U+0020>b"
 expect path("/a\u{200b}\u{e0041}<") == "/a<U+200B><U+E0041><U+003C>"
 

@@ -1,15 +1,12 @@
 // What the screen shows, and what each key does.
 import codec
-import unicode
 import extra/fuzzy
 import extra/term_ui as ui
-import extra/tui { Color, Run, Style }
+import extra/tui { Color, Style }
 import ./app { App, Image, Page }
 import ./changes { Change, Difference }
+import ./drawn_path { DrawnPath }
 import ./layers { Version }
-import ./legible
-
-const matched_style = Style { color: :cyan, bold: true, underline: true }
 
 // A layer is often named by its whole RUN command. This leaves room for both versions in 24 rows.
 const max_name_rows = 4
@@ -93,47 +90,28 @@ fn change_list(edit app: App) {
 fn turn_page(edit app: App, step: Int, path_columns: Size, lines: Size) {
   var passed = 0
   while 0 <= app.selected + step < app.row_count() {
-    path = app.change_at(app.selected + step).path
-    height = tui.wrap(highlighted(path, [], path_columns), path_columns).size
+    height = DrawnPath(app.change_at(app.selected + step).path, path_columns).height()
     if passed > 0 and passed + height >= lines { return }
     passed += height
     app.selected += step
   }
 }
 
-// A long path wraps, since files in one deep directory differ only at the end.
 fn change_row(change: Change, query: fuzzy.Query, path_columns: Size) {
   (word, color) = kind(change.difference)
   offsets = query.match_offsets(change.path)
   ui.row(() => {
     ui.label(word, style: Style { color }, width: :fixed(kind_columns))
-    ui.styled_text(highlighted(change.path, offsets, path_columns), width: :fill)
+    ui.styled_text(DrawnPath(change.path, path_columns).highlighted(offsets), width: :fill)
   })
 }
-
-// Splits a path into runs, so that the letters at these byte offsets stand out, with their accents.
-fn highlighted(path: Str, offsets: [Size], columns: Size) -> List<Run> {
-  wraps = is_wider(path, columns)
-  var runs = List<Run>(), start = 0
-  for letter in unicode.graphemes(path) {
-    end = start + letter.size
-    style = if offsets.any(offset => start <= offset < end) { matched_style } else { Style {} }
-    runs.push(Run { text: legible.path(letter, is_end: end == path.size, wraps: wraps), style })
-    start = end
-  }
-
-  runs
-}
-
-fn is_wider(path: Str, columns: Size) -> Bool { tui.display_width(legible.path(path)) > columns }
 
 fn details(edit app: App, change: Change) {
   ui.dialog("details", kind(change.difference).0, width: :fixed(78), gap: 1, () => {
     // Only this part scrolls, so that the notice and the keys are always in view.
     ui.scroll("versions", height: :fit, () => ui.column(gap: 1, () => {
       ui.with_size(height: :fit, (columns, _) => {
-        path = legible.path(change.path, wraps: is_wider(change.path, columns))
-        ui.text(path, style: Style { bold: true })
+        ui.text(DrawnPath(change.path, columns).text(), style: Style { bold: true })
       })
 
       version_details("Old:", app.before, change.before())

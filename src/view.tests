@@ -107,25 +107,6 @@ test "Backspace widens the search, and Esc clears it before it quits" {
   expect rows(shown.press(escape)).size == 3 and not shown.session.has_quit()
 }
 
-fn marked(path: Str, typed: Str) -> Text {
-  runs = highlighted(path, fuzzy.query(typed).match_offsets(path), 80)
-  runs.map(run => if run.style == matched_style { "[{run.text}]" } else { run.text }).join("")
-}
-
-test "the letters that matched stand out" {
-  expect marked("/etc/motd", "mtd") == "/etc/[m]o[t][d]"
-  expect marked("/café/日本", "fe 本") == "/ca[f][é]/日[本]"
-  expect marked("/etc/motd", "mo motd") == "/etc/[m][o][t][d]"
-  expect marked("/cafe\u{301}s", "e") == "/caf[e\u{301}]s"
-}
-
-test "highlighting never changes a path" (path: Text, typed: Text) {
-  query = fuzzy.query(each(typed, path, path.last_bytes(4)))
-  (columns, wraps) = each((10 * path.size, false), (0, true))
-  runs = highlighted(path, query.match_offsets(path), columns)
-  expect runs.map(run => run.text).join("") == legible.path(path, wraps: wraps)
-}
-
 // Keys and notices
 
 test "the arrows move the cursor, and Esc quits" {
