@@ -69,12 +69,7 @@ fn write_rows(note: Str, compared: [diff.Row]) -> Text {
   claim if is_harmless(note) { is_harmless(result) }
 
   var written = Text(note)
-  for at, row in compared {
-    invariant written.bytes == note.bytes + meaning.layout(compared[..at])
-    invariant if is_harmless(note) { is_harmless(written) }
-
-    written.add(row_text(row))
-  }
+  for row in compared { written.add(row_text(row)) }
 
   written
 }

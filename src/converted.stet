@@ -16,11 +16,13 @@ pub fn compare(before: Str, after: Str, conversion: Conversion, context: Size) -
   (olds, news) = (before.split_inclusive('\n'), after.split_inclusive('\n'))
   pairs = pairing.unchanged(olds, news, conversion)
   end = Pair { old_at: olds.size, new_at: news.size }
-  var rows = List<diff.Row>(), old_at = 0, new_at = 0, paired = 0
-  var offset = 0  // where the next new line starts in `after`
+  var rows = List<diff.Row>(), old_at = 0, new_at = 0, paired = 0, offset = 0
   while old_at < olds.size or new_at < news.size {
     invariant 0 <= old_at <= olds.size and 0 <= new_at <= news.size
     invariant cover_as_noted(rows, olds[..old_at], news[..new_at], conversion.to is :crlf)
+
+    // The next new line starts at `offset` in `after`, and a run at the end of the rows stops
+    // there.
     invariant meaning.starts_line(after, offset, new_at)
     invariant if rows.last() is some(run) and run.kind is :collapsed {
       0 < run.text.size <= offset and run.text == after.bytes[offset - run.text.size..offset]

@@ -65,6 +65,43 @@ spec fn stands_for(row: diff.Row, olds: [Str], news: [Str], is_to_crlf: Bool) ->
   }
 }
 
+// With the old text beside it, what's on the page can't stand for two different new texts.
+pub proof fn page_settles_new_text(
+  olds: [Str],
+  is_to_crlf: Bool,
+  rows: [diff.Row],
+  news: [Str],
+  other_rows: [diff.Row],
+  other_news: [Str],
+) {
+  require cover_as_noted(rows, olds, news, is_to_crlf)
+  require cover_as_noted(other_rows, olds, other_news, is_to_crlf)
+  require rows.size == other_rows.size,
+    every at, row in rows {
+      row.kind == other_rows[at].kind
+        and lines_in(row) == lines_in(other_rows[at])
+        and (row.kind is :collapsed or row.text == other_rows[at].text)
+    }
+
+  decreases rows.size
+  claim news == other_news
+
+  if rows.last() is some(row) {
+    old_count = olds.size - if row.kind is :added { 0 } else { lines_in(row) }
+    new_lines = if row.kind is :removed { 0 } else { lines_in(row) }
+    page_settles_new_text(
+      olds[..old_count],
+      is_to_crlf,
+      rows[..rows.size - 1],
+      news[..news.size - new_lines],
+      other_rows[..rows.size - 1],
+      other_news[..other_news.size - new_lines],
+    )
+  }
+}
+
+// The rest of this file is the steps of the proof of `converted.compare`.
+
 // Whether the text's line at this index starts at this offset. Both may be at the end.
 pub spec fn starts_line(text: Str, offset: Int, index: Int) -> Bool {
   lines = text.bytes.split_inclusive('\n')
@@ -80,13 +117,6 @@ pub proof fn reading_a_line(text: Str, offset: Int, index: Int) {
   spec line = text.split_inclusive('\n')[index].bytes
   claim starts_line(text, offset + line.size, index + 1)
   claim line.size > 0 and line == text.bytes[offset..offset + line.size] and line_count(line) == 1
-
-  spec rest = text.bytes[offset..]
-  spec size = min(rest.find_or_end('\n') + 1, rest.size)
-  prove rest.size > 0
-  prove rest.split_inclusive('\n')[0] == rest[..size]
-  prove rest.split_inclusive('\n')[1..] == rest[size..].split_inclusive('\n')
-  prove line == rest[..size]
 }
 
 // The last row, which is a run, may take in one more line if that's just what the note implies.
@@ -124,39 +154,4 @@ proof fn counts_add_up(first: [u8], second: [u8]) {
     '\n',
     if second.last() == '\n' { second[..second.size - 1] } else { second },
   )
-}
-
-// With the old text beside it, what's on the page can't stand for two different new texts.
-pub proof fn page_settles_new_text(
-  olds: [Str],
-  is_to_crlf: Bool,
-  rows: [diff.Row],
-  news: [Str],
-  other_rows: [diff.Row],
-  other_news: [Str],
-) {
-  require cover_as_noted(rows, olds, news, is_to_crlf)
-  require cover_as_noted(other_rows, olds, other_news, is_to_crlf)
-  require rows.size == other_rows.size,
-    every at, row in rows {
-      row.kind == other_rows[at].kind
-        and lines_in(row) == lines_in(other_rows[at])
-        and (row.kind is :collapsed or row.text == other_rows[at].text)
-    }
-
-  decreases rows.size
-  claim news == other_news
-
-  if rows.last() is some(row) {
-    old_count = olds.size - if row.kind is :added { 0 } else { lines_in(row) }
-    new_lines = if row.kind is :removed { 0 } else { lines_in(row) }
-    page_settles_new_text(
-      olds[..old_count],
-      is_to_crlf,
-      rows[..rows.size - 1],
-      news[..news.size - new_lines],
-      other_rows[..rows.size - 1],
-      other_news[..other_news.size - new_lines],
-    )
-  }
 }

@@ -43,6 +43,7 @@ pub fn parse(source: [u8]) -> List<Layer> {
   lines = (source.strip_prefix(byte_order_mark) else source).split_inclusive('\n')
   var draft = Draft {}
   for index, written in lines {
+    // The claims above hold of the lines that have been read so far.
     invariant steps.has_read(source, index, draft.stack, draft.has_ended)
 
     spec before = draft

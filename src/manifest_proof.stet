@@ -69,7 +69,6 @@ pub proof fn reading_a_line(
     }
 
     prove describes(lines, index + 1, after)
-    prove if has_ended { is_closed(lines[..index + 1]) }
   }
 }
 
@@ -83,7 +82,6 @@ pub proof fn reading_all(source: [u8], layers: [Layer]) {
   body = if source.starts_with("\u{feff}") { source[3..] } else { source }
   is_crlf = written_lines(source).size > 0 and written_lines(source)[0].ends_with("\r\n")
   sound_lines(body, is_crlf)
-  prove all_end_in(source, is_crlf)
   if source.starts_with("\u{feff}") { utf8_join("\u{feff}".bytes, body) }
   if source.utf8() is some(text) { lines_of_text(text) }
 }
@@ -94,14 +92,6 @@ proof fn lines_of_text(text: Str) {
 
   if text.starts_with("\u{feff}") {
     lines_of_bytes(text.bytes[3..])
-    prove text.bytes.find_or_end('\n') == text.bytes[3..].find_or_end('\n') + 3
-    prove if text.size > 3 {
-      text.bytes.line_list()[1..] == text.bytes[3..].line_list()[1..]
-    }
-
-    prove if text.size > 3 {
-      text.bytes.line_list()[0] == "\u{feff}".bytes + text.bytes[3..].line_list()[0]
-    }
   } else {
     lines_of_bytes(text.bytes)
   }
@@ -114,10 +104,6 @@ proof fn lines_of_bytes(bytes: [u8]) {
 
   if bytes.size > 0 {
     size = min(bytes.find_or_end('\n') + 1, bytes.size)
-    prove bytes.split_inclusive('\n')[0] == bytes[..size]
-    prove bytes.split_inclusive('\n')[1..] == bytes[size..].split_inclusive('\n')
-    prove bytes.line_list()[0] == content(bytes[..size])
-    prove bytes.line_list()[1..] == bytes[size..].line_list()
     lines_of_bytes(bytes[size..])
   }
 }
@@ -133,9 +119,5 @@ proof fn sound_lines(bytes: [u8], is_crlf: Bool) {
     prove bytes.split_inclusive('\n')[0] == first
     prove bytes.split_inclusive('\n')[1..] == rest.split_inclusive('\n')
     sound_lines(rest, is_crlf)
-    prove is_sound(first, is_crlf)
-    utf8_ascii(first[content(first).size..])
-    utf8_join(content(first), first[content(first).size..])
-    utf8_join(first, rest)
   }
 }
