@@ -1,5 +1,6 @@
 // Starting the program and ending it.
 import /test/images { closed, file_line, save_image }
+import ./browser { Browser }
 import ./samples { each_control, save_motd_blobs }
 
 with main
@@ -132,6 +133,13 @@ const example_blobs = embed "../example/blobs/"
 const old_example: [u8] = embed "../example/old.manifest"
 const new_example: [u8] = embed "../example/new.manifest"
 const readme: [u8] = embed "../README.md"
+
+test "README.md has the example's list" {
+  before = Image { name: "example/old.manifest", layers: manifest.parse(old_example) }
+  after = Image { name: "example/new.manifest", layers: manifest.parse(new_example) }
+  var shown = Browser { app: App.new(before, after), session: ui.Session.new((80, 13)) }
+  expect readme.contains("```\n{shown.press("").text().trim_end()}\n```\n")
+}
 
 test "README.md has the example's page, and the example has every blob for it" {
   io.make_folders("blobs")
